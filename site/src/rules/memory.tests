@@ -1,0 +1,36 @@
+const lake = Scene { kind: :water, size: 90 }
+const keep_out = Lesson { scene: lake, choice: :go, feedback: :correct }
+const dive_in = Lesson { scene: lake, choice: :go, feedback: :praise }
+
+expect keep_out.moral() == :refuse and dive_in.moral() == :go
+
+test "a new lesson about the same scene replaces the old one" {
+  var memory = Memory()
+  memory.teach(dive_in)
+  memory.teach(keep_out)
+  expect memory.lessons == [keep_out, puppy_school]
+}
+
+test "the same lake with ducks on it is another lesson" {
+  with_ducks = Lesson { ..dive_in, scene: Scene { ..lake, has_ducks: true } }
+  var memory = Memory()
+  memory.teach(keep_out)
+  memory.teach(with_ducks)
+  expect memory.lessons == [with_ducks, keep_out, puppy_school]
+}
+
+test "any lesson but the last can be forgotten" {
+  var memory = Memory()
+  memory.teach(keep_out)
+  memory.forget(puppy_school)
+  memory.forget(keep_out)
+  expect memory.lessons == [keep_out]
+}
+
+test "a memory is read back as it was saved" (lessons: List<Lesson>) {
+  var memory = Memory()
+  for lesson in lessons { memory.teach(lesson) }
+  expect json.try_decode<Memory>(json.encode(memory)) == memory
+}
+
+expect json.try_decode<Memory>(`{"lessons":[]}`) is none
