@@ -1,0 +1,29 @@
+import ./memory { Choice }
+import ./schooling { lake, puddle }
+
+test "she can be answered only once, and only after she has chosen" {
+  var walk = Walk([lake(90)])
+  expect walk.answer(:praise) is none and walk.decision() is none
+  walk.advance(Memory())
+  expect walk.answer(:correct) == Lesson { scene: lake(90), choice: :go, feedback: :correct }
+  expect walk.answer(:praise) is none
+  expect walk.feedback == Feedback.correct
+}
+
+test "a lesson counts from the very next stop, and earlier decisions stay as they were" {
+  var memory = Memory(), walk = Walk([lake(90), puddle(8)])
+  walk.advance(memory)
+  memory.teach(walk.answer(:correct) else panic("she wasn't waiting"))
+  walk.finish(memory)
+  expect walk.decisions.map(decision => decision.choice()) == [Choice.go, :refuse]
+  expect walk.decisions.map(decision => decision.reasons.size) == [1, 2]
+  expect walk.feedback is none
+}
+
+test "a finished walk stays finished" {
+  var walk = Walk([puddle(2), puddle(4)])
+  walk.finish(Memory())
+  finished = copy walk
+  walk.advance(Memory())
+  expect walk.answer(:praise) is none and walk == finished
+}
