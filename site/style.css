@@ -17,7 +17,7 @@
   --refuse-tint: #fbe2da;
 }
 
-body { background: #f8f0de; color: var(--ink); }
+html, body { background: #f8f0de; color: var(--ink); }
 main { max-width: 1280px; margin: 0 auto; padding: 0 20px 28px; }
 h1, h2, h3, p { margin: 0; }
 h2 { font-size: 1.2rem; }
