@@ -1,0 +1,117 @@
+// Where everyone stands at each moment. Nothing here draws, so tests can follow every footstep.
+import ../rules/memory { Choice, Feedback }
+import ../rules/report { Outcome, outcome_of }
+import ../rules/scene { Scene }
+import ../rules/walk { Walk }
+import ./scenery { span }
+
+pub const stop_spacing = 1150.0
+pub const approach_time = 1800ms
+pub const leaving_time = 3100ms
+
+// These are the dog's places, measured from the near edge of the scene.
+const entrance = -450.0
+pub const waiting_place = -150.0
+const caught_place = -122.0
+
+const harness_length = 60.0
+const trainer_gap = 195.0
+const blocking_place = -26.0
+
+pub type Beat =
+  | posing
+  | imagining(Choice)
+  | approaching
+  | waiting(Outcome)
+  | leaving(Outcome, Feedback?)
+  | finished
+
+// What's happening, and at which of a walk's stops.
+pub data Shot { stops: List<Scene>, position: Size = 0, beat: Beat }
+
+pub fn Shot.scene(self) -> Scene { @stops[@position] }
+
+pub fn shot_of(walk: Walk) -> Shot {
+  beat: Beat = match (walk.phase, walk.decision()) {
+    (:finished, _) => :finished
+    (:waiting, some(decision)) => :waiting(outcome_of(decision))
+    (:leaving, some(decision)) => :leaving(outcome_of(decision), walk.feedback)
+    else => :approaching
+  }
+
+  Shot { stops: walk.stops, position: walk.position, beat }
+}
+
+// `pace` is 0 for someone who's standing, and 1 at full stride.
+pub data Spot { x: F64, y: F64 = 0.0, pace: F64 = 0.0 }
+pub data Places { dog: Spot, partner: Spot, trainer: Spot }
+
+// Those on the side path are further off, and so look smaller.
+pub fn Spot.scale(self) -> F64 { 1.0 + min(@y, 0.0) / 600.0 }
+
+pub fn Shot.places(self, seconds: F64) -> Places {
+  match @beat {
+    :approaching => approach(seconds)
+    :waiting(outcome) if outcome.trainer_steps_in => step_in(seconds)
+    :posing | :imagining(_) | :waiting(_) => in_file(waiting_place, 0.0)
+    :leaving(outcome, _) => leave(@scene(), outcome, seconds)
+    :finished => in_file(stop_spacing + entrance, 0.0)
+  }
+}
+
+fn in_file(x: F64, pace: F64) -> Places {
+  Places {
+    dog: Spot { x, pace },
+    partner: Spot { x: x - harness_length, pace },
+    trainer: Spot { x: x - trainer_gap, pace },
+  }
+}
+
+fn approach(seconds: F64) -> Places {
+  remaining = max(1.0 - seconds / 1.3, 0.0)
+  in_file(mix(waiting_place, entrance, remaining * remaining.sqrt()), min(remaining * 4.0, 1.0))
+}
+
+// She sets off, and the trainer sprints round in front of her.
+fn step_in(seconds: F64) -> Places {
+  progress = ease(seconds / 0.55)
+  pace = min((1.0 - progress) * 5.0, 1.0)
+  trainer = Spot { x: mix(waiting_place - trainer_gap, blocking_place, progress), pace }
+  Places { ..in_file(mix(waiting_place, caught_place, progress), pace), trainer }
+}
+
+// They pause for a moment, so that her praise or correction can sink in.
+fn leave(scene: Scene, outcome: Outcome, seconds: F64) -> Places {
+  start = if outcome.trainer_steps_in { caught_place } else { waiting_place }
+  progress = ((seconds - 0.6) / 2.5).clamp(0.0, 1.0)
+  var places = in_file(mix(start, stop_spacing + entrance, progress), min(progress * 20.0, 1.0))
+  if outcome.trainer_steps_in and places.trainer.x < blocking_place {
+    places.trainer = Spot { x: blocking_place }
+  }
+
+  places.dog.y = footing(scene, outcome, places.dog.x)
+  places.partner.y = footing(scene, outcome, places.partner.x)
+
+  // A trainer who has blocked the path backs onto the side path as the others go by.
+  places.trainer.y =
+    footing(scene, outcome, places.trainer.x) * ease((places.dog.x - start) / 190.0)
+  places
+}
+
+fn footing(scene: Scene, outcome: Outcome, x: F64) -> F64 {
+  if not outcome.walks_through { return side_path(scene, x) }
+  if scene.kind.measure != :drop { return 0.0 }
+  F64(scene.size) * ease((x - 10.0) / 40.0) * ease((span(scene) + 10.0 - x) / 40.0)
+}
+
+// Every scene has a way round, which curves behind it through the grass.
+pub fn side_path(scene: Scene, x: F64) -> F64 {
+  -86.0 * ease((x + 122.0) / 115.0) * ease((span(scene) + 148.0 - x) / 115.0)
+}
+
+fn mix(from: F64, to: F64, fraction: F64) -> F64 { from + (to - from) * fraction }
+
+fn ease(fraction: F64) -> F64 {
+  along = fraction.clamp(0.0, 1.0)
+  along * along * (3.0 - 2.0 * along)
+}

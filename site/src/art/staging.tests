@@ -1,0 +1,49 @@
+import ../rules/memory { Lesson, Memory }
+import ../rules/scene { Kind }
+
+fn everyone(places: Places) -> List<Spot> { [places.dog, places.partner, places.trainer] }
+
+fn expect_no_jump(before: Places, after: Places, shift: F64 = 0.0) {
+  for index, spot in everyone(before) {
+    next = everyone(after)[index]
+    expect (spot.x - next.x - shift).abs() < 1.0 and (spot.y - next.y).abs() < 1.0
+  }
+}
+
+test "whatever she was taught, nobody is ever placed in a hazard" (
+  scene: Scene,
+  lessons: List<Lesson>,
+) {
+  if not scene.is_hazard() { return }
+  var memory = Memory(), walk = Walk([scene])
+  for lesson in lessons { memory.teach(lesson) }
+  while walk.phase != :finished {
+    for frame in 0..80 {
+      for spot in everyone(shot_of(walk).places(F64(frame) / 20.0)) {
+        expect spot.x < -10.0 or spot.x > span(scene) + 10.0 or spot.y < -80.0
+      }
+    }
+
+    walk.advance(memory)
+  }
+}
+
+test "the trainer gets between her and a hazard, and otherwise stays behind" {
+  outcome = each(Outcome.all)
+  places = Shot { stops: [Scene { kind: :water }], beat: :waiting(outcome) }.places(1.0)
+  expect (places.dog.x < places.trainer.x < 0.0) == (outcome == :missed_hazard)
+}
+
+test "a go-ahead takes her down the curb, and not round it" {
+  shot = Shot { stops: [Scene { kind: :curb, size: 20 }], beat: :leaving(:safe_go_ahead, none) }
+  expect shot.places(1.5).dog.y == 20.0
+}
+
+test "each beat begins where the one before it ended" {
+  (scene, outcome) = (Scene { kind: each(Kind.all), size: 20 }, each(Outcome.all))
+  waiting = Shot { stops: [scene], beat: :waiting(outcome) }
+  left = leave(scene, outcome, F64(leaving_time.ms()) / 1000.0)
+  expect_no_jump(approach(F64(approach_time.ms()) / 1000.0), waiting.places(0.0))
+  expect_no_jump(waiting.places(1.0), leave(scene, outcome, 0.0))
+  expect_no_jump(left, approach(0.0), shift: stop_spacing)
+}
