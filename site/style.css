@@ -18,7 +18,7 @@
 }
 
 html, body { background: #f8f0de; color: var(--ink); }
-main { max-width: 1280px; margin: 0 auto; padding: 0 20px 28px; }
+main { max-width: 1280px; margin: 0 auto; padding: 0 20px 20px; background: none; color: inherit; }
 h1, h2, h3, p { margin: 0; }
 h2 { font-size: 1.2rem; }
 h3 { font-size: 1rem; }
@@ -27,7 +27,33 @@ h3 { font-size: 1rem; }
 .masthead h1 { margin-right: auto; font-size: 1.6rem; }
 .masthead em { color: var(--refuse); }
 
+/* Under the picture, every screen has a wide panel and a narrow one. */
+.desk { display: grid; grid-template-columns: minmax(0, 1fr) 420px; gap: 14px; margin-top: 14px; }
+
+.panel {
+  display: flex;
+  flex-direction: column;
+  gap: 12px;
+  min-width: 0;
+  padding: 16px 18px;
+  border: 1px solid var(--rule);
+  border-radius: 18px;
+  background: var(--paper);
+}
+
+.panel > header { display: flex; flex-wrap: wrap; align-items: center; gap: 8px 12px; }
+.panel > header > :first-child { margin-right: auto; }
+
+.tag { padding: 2px 9px; border-radius: 99px; font-size: 0.85rem; font-weight: 700; white-space: nowrap; }
+.tag.go { background: var(--go-tint); color: var(--go); }
+.tag.refuse { background: var(--refuse-tint); color: var(--refuse); }
+
+@media (max-width: 960px) {
+  .desk { grid-template-columns: minmax(0, 1fr); }
+}
+
 @media (max-width: 700px) {
+  .panel { padding: 12px; }
   main { padding-inline: 10px; }
   .masthead h1 { font-size: 1.15rem; }
 }

@@ -21,3 +21,17 @@ pub fn particulars(scene: Scene) -> Text {
 }
 
 pub fn describe(scene: Scene) -> Text { "{scene_name(scene)}, {particulars(scene)}" }
+
+// What the trainer knows about a scene, and the dog doesn't.
+pub fn truth_about(scene: Scene) -> Text {
+  name = scene.partner.label
+  match (scene.kind.measure, scene.is_hazard()) {
+    (:nothing, _) => "There's nothing in the way."
+    (:depth, false) => "{name} would only get wet shoes."
+    (:depth, true) => "It's too deep for {name} to wade."
+    (:drop, false) => "It's an easy step down for {name}."
+    (:drop, true) => "{name} would fall."
+    (:clearance, false) => "It clears {name}'s head by {scene.size - scene.partner.height} cm."
+    (:clearance, true) => "A dog fits under it, but {name} doesn't."
+  }
+}

@@ -103,7 +103,7 @@ fn draw_tuft(pen: Pen, whim: F64) {
 
 fn draw_buried_thing(pen: Pen, whim: F64) {
   y = 56.0 + noise(whim) * 90.0
-  if whim < 0.9 {
+  if whim < 0.95 {
     pen.oval(
       0.0,
       y,
