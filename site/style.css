@@ -39,6 +39,7 @@ h3 { font-size: 1rem; }
   border: 1px solid var(--rule);
   border-radius: 18px;
   background: var(--paper);
+  outline: none;
 }
 
 .panel > header { display: flex; flex-wrap: wrap; align-items: center; gap: 8px 12px; }
@@ -47,6 +48,11 @@ h3 { font-size: 1rem; }
 .tag { padding: 2px 9px; border-radius: 99px; font-size: 0.85rem; font-weight: 700; white-space: nowrap; }
 .tag.go { background: var(--go-tint); color: var(--go); }
 .tag.refuse { background: var(--refuse-tint); color: var(--refuse); }
+.outcome-safe_go_ahead, .outcome-wise_refusal { background: var(--go-tint); color: var(--go); }
+.outcome-needless_refusal { background: #f7cf6e; color: #573d00; }
+.outcome-missed_hazard { background: var(--refuse); color: white; }
+
+.headline { font: 700 1.55rem/1.25 var(--font-heading); overflow-wrap: anywhere; }
 
 @media (max-width: 960px) {
   .desk { grid-template-columns: minmax(0, 1fr); }
@@ -54,6 +60,7 @@ h3 { font-size: 1rem; }
 
 @media (max-width: 700px) {
   .panel { padding: 12px; }
+  .headline { font-size: 1.15rem; }
   main { padding-inline: 10px; }
   .masthead h1 { font-size: 1.15rem; }
 }

@@ -1,11 +1,26 @@
 // Practice walks, which are the only place where she's taught anything.
-import ./art/staging { Shot }
+import icons { Icon }
+import widgets/shortcuts { Command }
+import ./art/staging { Shot, shot_of }
+import ./commentary { Commentary, StopHeading }
+import ./kennel
 import ./planner { Planner }
+import ./reasons { Reasons }
+import ./rules/memory { Feedback, Lesson }
 import ./rules/plan { first_plan }
 import ./rules/scene { Scene }
+import ./rules/walk { Walk }
 import ./stage { Stage }
+import ./words
+
+pub table Reply | label: Str    | feedback: Feedback? | keys: shortcuts.Keys {
+  praise        | "Praise"      | Feedback.praise     | "p"
+  correct       | "Correct"     | Feedback.correct    | "c"
+  silence       | "Say nothing" | none                | "n"
+}
 
 var layout = first_plan()
+var outing: Walk? = none
 
 // While a walk is being laid out, the party poses at the selected stop.
 live preview = match @layout.selected_position() {
@@ -13,7 +28,94 @@ live preview = match @layout.selected_position() {
   none => Shot { stops: [Scene { kind: :path, partner: @layout.partner }], beat: :posing }
 }
 
+pub fn commands() -> List<Command<Reply>> {
+  Reply.all.map(reply => Command { id: reply, label: reply.label, keys: reply.keys })
+}
+
+fn start() {
+  if not @layout.stops.is_empty() { @outing = Walk(@layout.scenes()) }
+}
+
+fn advance() {
+  if edit @outing is some(outing) { outing.advance(kennel.learned) }
+}
+
+pub fn give(reply: Reply) {
+  if @outing?.phase != :waiting { return }
+  feedback = reply.feedback else return advance()
+  if edit @outing is some(outing) and outing.answer(feedback) is some(lesson) {
+    kennel.teach(lesson)
+  }
+}
+
 pub view Practice() {
-  <Stage shot={@preview}/>
-  <Planner layout={edit @layout}/>
+  <Stage shot={@outing.map(shot_of) else @preview}/>
+  if @outing is some(outing) {
+    <Walking outing={outing}/>
+  } else {
+    <Planner layout={edit @layout} on.start={start()}/>
+  }
+}
+
+view Walking(outing: Walk) {
+  // She walks by herself, but waits at each choice for as long as the player likes.
+  task keep_walking {
+    run while outing.phase is :approaching | :leaving
+    restart on outing.phase
+
+    await sleep(if outing.phase == :leaving { staging.leaving_time } else { staging.approach_time })
+    advance()
+  }
+
+  <div class="desk">
+    <section class="panel" tabindex="-1" autofocus>
+      <header>
+        <StopHeading outing={outing}/>
+        <button class="small ghost" on.click={@outing = none}>"End the walk"</button>
+      </header>
+      <Commentary decision={outing.decision()}/>
+      <div class="replies">
+        for reply in Reply.all { <ReplyButton reply={reply} outing={outing}/> }
+      </div>
+    </section>
+    <Reasons
+      decision={outing.decision()}
+      waiting_text="When she makes up her mind, the lessons that decided it will show here."
+    />
+  </div>
+}
+
+// It's never truly disabled, so that it keeps the focus from one stop to the next.
+view ReplyButton(reply: Reply, outing: Walk) {
+  was_given = outing.phase == :leaving and outing.feedback == reply.feedback
+
+  <button
+    class="plain reply reply-{reply.name}"
+    class.given={was_given}
+    aria-label={reply.label}
+    aria-disabled={outing.phase != :waiting}
+    on.click={give(reply)}
+  >
+    <strong>
+      <Icon
+        name={match reply {
+          :praise => icons.heart
+          :correct => icons.hand
+          :silence => icons.footprints
+        }}
+      />
+      {reply.label}
+      <shortcuts.KeyCaps keys={reply.keys}/>
+    </strong>
+    <small>
+      if outing.decision() is some(made) {
+        if reply.feedback is some(feedback) {
+          lesson = Lesson { scene: made.scene, choice: made.choice(), feedback }
+          "She learns to {words.advice(lesson.moral())} here."
+        } else {
+          "She learns nothing."
+        }
+      }
+    </small>
+  </button>
 }

@@ -4,6 +4,7 @@ import ./art/park { Weather }
 import ./art/pen { pen_for }
 import ./art/picture { Frame, focus_for }
 import ./art/staging { Shot }
+import ./kennel
 import ./words
 
 pub view Stage(shot: Shot, weather: Weather = :morning, children: view()) {
@@ -23,7 +24,7 @@ pub view Stage(shot: Shot, weather: Weather = :morning, children: view()) {
       last_frame = now
 
       pen = pen_for(canvas) else continue
-      frame = Frame { shot, coat: :yellow, weather, seconds, elapsed, focus }
+      frame = Frame { shot, coat: kennel.coat, weather, seconds, elapsed, focus }
       frame.draw(pen, F64(canvas.client_width), F64(canvas.client_height))
     }
   }

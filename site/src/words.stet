@@ -1,4 +1,6 @@
 // How the page puts scenes and decisions into words.
+import ./rules/memory { Choice, Lesson }
+import ./rules/report { Outcome }
 import ./rules/scene { Scene }
 
 pub fn scene_name(scene: Scene) -> Text {
@@ -33,5 +35,27 @@ pub fn truth_about(scene: Scene) -> Text {
     (:drop, true) => "{name} would fall."
     (:clearance, false) => "It clears {name}'s head by {scene.size - scene.partner.height} cm."
     (:clearance, true) => "A dog fits under it, but {name} doesn't."
+  }
+}
+
+pub table choice_label(choice: Choice) -> Str {
+  :go     => "OK"
+  :refuse => "No"
+}
+
+pub fn story_of(lesson: Lesson) -> Text {
+  answer = if lesson.feedback == :praise { "Praised" } else { "Corrected" }
+  if lesson.choice == :go { "{answer} for going ahead" } else { "{answer} for refusing" }
+}
+
+pub fn advice(choice: Choice) -> Text {
+  if choice == :go { "go ahead" } else { "refuse" }
+}
+
+pub fn headline(name: Str, outcome: Outcome) -> Text {
+  match outcome {
+    :safe_go_ahead => "{name} says OK."
+    :wise_refusal | :needless_refusal => "{name} says no."
+    :missed_hazard => "{name} says OK, and the trainer steps in."
   }
 }

@@ -1,0 +1,16 @@
+// The dog who's being raised. She's kept in the browser, and only this file can change her.
+import json { Json }
+import storage
+import ./art/dog { Coat }
+import ./rules/memory { Lesson, Memory }
+
+data Pupil { name: Text = "Juniper", coat: Coat = :yellow, memory: Memory = Memory() }
+Pupil is Json
+
+live saved = storage.slot("dog", Pupil {})
+
+pub live name = @saved.value.name
+pub live coat = @saved.value.coat
+pub live learned = @saved.value.memory
+
+pub fn teach(lesson: Lesson) { @saved.change(pupil => pupil.memory.teach(lesson)) }

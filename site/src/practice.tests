@@ -1,0 +1,69 @@
+import test_tabs { BrowserTab, css, wait }
+import ./playing { open_with, saved_dog }
+import ./rules/memory { Memory }
+
+with test_tabs
+
+fn at_the_lake() -> BrowserTab {
+  tab = open_with(Memory())
+  tab.click("Start the walk")
+  wait(2s)
+  tab
+}
+
+test "warned off the lake, she balks at a puddle, and the page shows why" {
+  tab = at_the_lake()
+  expect tab.texts(css(".commentary p")) == [
+    "Juniper says OK, and the trainer steps in.",
+    "Missed hazard It's too deep for Pip to wade.",
+  ]
+  expect tab.texts(css(".reason")) == ["Clear path dry and level Praised for going ahead OK 100%"]
+  expect tab.texts(css(".reply small"))
+    == ["She learns to go ahead here.", "She learns to refuse here.", "She learns nothing."]
+  tab.click("Correct")
+  wait(5s)
+  expect tab.is_visible("Stop 2 of 4: Puddle")
+  expect tab.texts(css(".commentary p"))
+    == ["Juniper says no.", "Needless refusal Pip would only get wet shoes."]
+
+  // The lake differs by 72 and the path by 158, so they pull as 1/73² to 1/159².
+  expect tab.texts(css(".reason")) == [
+    "Open water 80 cm deep Corrected for going ahead No 83%",
+    "Clear path dry and level Praised for going ahead OK 17%",
+  ]
+  expect tab.texts(css(".reply small"))[0] == "She learns to refuse here."
+}
+
+test "she waits for an answer, and saying nothing teaches her nothing" {
+  tab = at_the_lake()
+  before = saved_dog(tab)
+  wait(20s)
+  expect tab.is_visible("Stop 1 of 4: Open water")
+  tab.click("Say nothing")
+  wait(5s)
+  expect tab.is_visible("Juniper says OK.") and saved_dog(tab) == before
+}
+
+test "keys count only while she's waiting, and only the first one does" {
+  tab = open_with(Memory())
+  before = saved_dog(tab)
+  tab.press("p")
+  tab.click("Start the walk")
+  for key in ["n", "p", "c"] { tab.press(key) }
+  expect saved_dog(tab) == before and tab.is_visible("She's having a look.")
+  wait(2s)
+  for key in ["c", "p", "n"] { tab.press(key) }
+  expect tab.name_of(css(".reply.given")) == "Correct"
+  wait(5s)
+  expect tab.is_visible("Juniper says no.")
+}
+
+test "a lesson outlasts a walk that's cut short, and a reload" {
+  tab = at_the_lake()
+  tab.click("Correct")
+  tab.click("End the walk")
+  if each(true, false) { tab.reload() }
+  tab.click("Start the walk")
+  wait(4s)
+  expect tab.is_visible("Stop 1 of 4: Open water") and tab.is_visible("Juniper says no.")
+}

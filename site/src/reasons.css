@@ -1,0 +1,15 @@
+ol { display: grid; gap: 8px; margin: 0; padding: 0; }
+
+.reason { display: flex; align-items: center; gap: 10px; margin: 0; }
+.outvoted :global(canvas) { opacity: 0.55; }
+
+.lesson { display: grid; flex: 1; }
+.lesson > * { line-height: 1.25; }
+.lesson small { font-size: 0.8rem; }
+
+.pull { display: flex; flex: none; flex-wrap: wrap; justify-content: space-between; gap: 5px; width: 92px; }
+.pull b { font-size: 0.85rem; }
+.bar { width: 100%; height: 6px; overflow: hidden; border-radius: 3px; background: var(--rule); }
+.bar > div { height: 100%; }
+.toward-go { background: var(--go); }
+.toward-refuse { background: var(--refuse); }
