@@ -20,7 +20,7 @@
 html, body { background: #f8f0de; color: var(--ink); }
 main { max-width: 1280px; margin: 0 auto; padding: 0 20px 20px; background: none; color: inherit; }
 h1, h2, h3, p { margin: 0; }
-h2 { font-size: 1.2rem; }
+h2 { font: 700 1.15rem/1.3 var(--font-heading); }
 h3 { font-size: 1rem; }
 
 .masthead { display: flex; flex-wrap: wrap; align-items: center; gap: 8px 20px; padding: 12px 0; }

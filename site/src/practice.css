@@ -2,6 +2,7 @@
 
 .reply {
   display: grid;
+  grid-template-columns: minmax(0, 1fr);
   align-content: start;
   gap: 2px;
   min-height: 82px;

@@ -1,11 +1,12 @@
 // Practice walks, which are the only place where she's taught anything.
 import icons { Icon }
 import widgets/shortcuts { Command }
-import ./art/staging { Shot, shot_of }
+import ./art/staging { Shot }
 import ./commentary { Commentary, StopHeading }
 import ./kennel
 import ./planner { Planner }
 import ./reasons { Reasons }
+import ./report_card { ReportCard, shot_for }
 import ./rules/memory { Feedback, Lesson }
 import ./rules/plan { first_plan }
 import ./rules/scene { Scene }
@@ -21,6 +22,7 @@ pub table Reply | label: Str    | feedback: Feedback? | keys: shortcuts.Keys {
 
 var layout = first_plan()
 var outing: Walk? = none
+var inspected: Size? = none
 
 // While a walk is being laid out, the party poses at the selected stop.
 live preview = match @layout.selected_position() {
@@ -33,7 +35,9 @@ pub fn commands() -> List<Command<Reply>> {
 }
 
 fn start() {
-  if not @layout.stops.is_empty() { @outing = Walk(@layout.scenes()) }
+  if @layout.stops.is_empty() { return }
+  @outing = Walk(@layout.scenes())
+  @inspected = none
 }
 
 fn advance() {
@@ -49,12 +53,24 @@ pub fn give(reply: Reply) {
 }
 
 pub view Practice() {
-  <Stage shot={@outing.map(shot_of) else @preview}/>
-  if @outing is some(outing) {
-    <Walking outing={outing}/>
-  } else {
-    <Planner layout={edit @layout} on.start={start()}/>
+  <Stage shot={@outing.map(outing => shot_for(outing, @inspected)) else @preview}/>
+  match @outing {
+    some(outing) if outing.phase == :finished => <Debrief outing={outing}/>
+    some(outing) => <Walking outing={outing}/>
+    none => <Planner layout={edit @layout} on.start={start()}/>
   }
+}
+
+view Debrief(outing: Walk) {
+  <ReportCard title="How the walk went" outing={outing} inspected={edit @inspected}>
+    view buttons() {
+      <button on.click={start()}>"Walk it again"</button>
+      <button class="primary" on.click={@outing = none}>"Lay out another"</button>
+    }
+    <section class="panel">
+      <h2>"She has {kennel.learned.lessons.size.with_noun("lesson", "lessons")}"</h2>
+    </section>
+  </ReportCard>
 }
 
 view Walking(outing: Walk) {

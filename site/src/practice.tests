@@ -67,3 +67,31 @@ test "a lesson outlasts a walk that's cut short, and a reload" {
   wait(4s)
   expect tab.is_visible("Stop 1 of 4: Open water") and tab.is_visible("Juniper says no.")
 }
+
+test "the report counts the walk, and explains each choice as it was made" {
+  tab = at_the_lake()
+  for reply in ["Correct", "Correct", "Praise", "Correct"] {
+    tab.click(reply)
+    wait(5s)
+  }
+
+  expect tab.texts(css(".tally > div"))
+    == ["Right calls 1", "Missed hazards 2", "Needless refusals 1"]
+  expect tab.texts(css(".call"))
+    == ["Missed hazard", "Needless refusal", "Safe go-ahead", "Missed hazard"]
+
+  before = saved_dog(tab)
+  tab.click("Stop 2: Puddle. Needless refusal")
+  expect tab.is_visible("Why she says no") and tab.texts(css(".pull b")) == ["83%", "17%"]
+  expect tab.name_of(css(".stage canvas")) == "Puddle, 8 cm deep"
+  expect saved_dog(tab) == before
+
+  tab.click("Walk it again")
+  wait(2s)
+  for _ in 0..4 {
+    tab.click("Say nothing")
+    wait(5s)
+  }
+
+  expect tab.texts(css(".tally dd")) == ["4", "0", "0"] and not tab.is_visible("Why she says no")
+}

@@ -1,0 +1,68 @@
+// The report at the end of a walk, from which any of its decisions can be looked at again.
+import ./art/staging { Shot, shot_of }
+import ./commentary { OutcomeTag }
+import ./reasons { Reasons }
+import ./rules/report { Report, outcome_of, report_on }
+import ./rules/walk { Walk }
+import ./thumbnail { Thumbnail }
+import ./words
+
+// The picture goes back to the stop that's being inspected, if there is one.
+pub fn shot_for(outing: Walk, inspected: Size?) -> Shot {
+  position = inspected else return shot_of(outing)
+  Shot { stops: outing.stops, position, beat: :waiting(outcome_of(outing.decisions[position])) }
+}
+
+// `children` fills the narrow panel until a stop is chosen.
+pub view ReportCard(
+  title: Str,
+  outing: Walk,
+  edit inspected: Size?,
+  buttons: view(),
+  children: view(),
+) {
+  <div class="desk">
+    <section class="panel" tabindex="-1" autofocus>
+      <header><h2>{title}</h2> buttons()</header>
+      <Tally counts={report_on(outing.decisions)}/>
+      <div class="calls">
+        for position, decision in outing.decisions key position {
+          outcome = outcome_of(decision)
+          <button
+            class="plain call"
+            aria-label="Stop {position + 1}: {words.scene_name(decision.scene)}. {outcome.label}"
+            aria-pressed={@inspected == position}
+            on.click={@inspected = if @inspected == position { none } else { position }}
+          >
+            <Thumbnail scene={decision.scene}/>
+            <OutcomeTag outcome={outcome}/>
+          </button>
+        }
+      </div>
+      <small class="muted">
+        if @inspected is none {
+          "Choose a stop to see which lessons decided it."
+        } else {
+          "Choose the same stop again to close it."
+        }
+      </small>
+    </section>
+    if @inspected is some(position) {
+      <Reasons decision={outing.decisions.get(position)}/>
+    } else {
+      children()
+    }
+  </div>
+}
+
+view Tally(counts: Report) {
+  <dl class="tally">
+    <div class="right"><dt>"Right calls"</dt><dd>{counts.right_calls}</dd></div>
+    <div class.missed={counts.missed_hazards > 0}>
+      <dt>"Missed hazards"</dt><dd>{counts.missed_hazards}</dd>
+    </div>
+    <div class.needless={counts.needless_refusals > 0}>
+      <dt>"Needless refusals"</dt><dd>{counts.needless_refusals}</dd>
+    </div>
+  </dl>
+}
