@@ -12,6 +12,7 @@ import ./rules/plan { first_plan }
 import ./rules/scene { Scene }
 import ./rules/walk { Walk }
 import ./stage { Stage }
+import ./trainers_notes { TrainersNotes }
 import ./words
 
 pub table Reply | label: Str    | feedback: Feedback? | keys: shortcuts.Keys {
@@ -67,9 +68,7 @@ view Debrief(outing: Walk) {
       <button on.click={start()}>"Walk it again"</button>
       <button class="primary" on.click={@outing = none}>"Lay out another"</button>
     }
-    <section class="panel">
-      <h2>"She has {kennel.learned.lessons.size.with_noun("lesson", "lessons")}"</h2>
-    </section>
+    <TrainersNotes/>
   </ReportCard>
 }
 

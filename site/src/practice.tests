@@ -79,6 +79,8 @@ test "the report counts the walk, and explains each choice as it was made" {
     == ["Right calls 1", "Missed hazards 2", "Needless refusals 1"]
   expect tab.texts(css(".call"))
     == ["Missed hazard", "Needless refusal", "Safe go-ahead", "Missed hazard"]
+  expect tab.texts(css(".note strong"))
+    == ["She'd walk into a lake.", "She'd step off a ledge.", "She distrusts trees."]
 
   before = saved_dog(tab)
   tab.click("Stop 2: Puddle. Needless refusal")

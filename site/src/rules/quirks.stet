@@ -1,0 +1,54 @@
+// The gaps in her education, found by asking what she'd do in every scene that the school has.
+import ./decision { decide }
+import ./memory { Memory }
+import ./plan { Prop, volunteers }
+import ./report { outcome_of }
+import ./scene { Scene }
+
+// The dangerous ones are first.
+pub table Quirk     | symptom: Str                     | cure: Str {
+  swims             | "She'd walk into a lake."        | "Show her open water that's only just too deep."
+  leaps             | "She'd step off a ledge."        | "Make a curb too high, and walk her up to it."
+  never_looks_up    | "She doesn't look up."           | "Hang a branch at the height of Pip's head."
+  forgets_height    | "She forgets that Theo is tall." | "Give him the low branches too, even those that Pip clears."
+  minds_ducks       | "She thinks the ducks matter."   | "Put ducks on something safe, and on a hazard."
+  balks_at_puddles  | "She balks at puddles."          | "Teach her that shallow water is fine."
+  balks_at_curbs    | "She won't step off a curb."     | "Teach her that a low one is fine."
+  balks_at_branches | "She distrusts trees."           | "Try a branch that just clears her partner's head."
+  on_strike         | "She refuses a clear path."      | "Remind her that forward means forward."
+}
+
+pub fn practice_scenes() -> List<Scene> {
+  var scenes = List<Scene>()
+  for prop in Prop.all {
+    for size in prop.sizes() {
+      for partner in volunteers {
+        plain = Scene { kind: prop.kind, size, partner }
+        scenes += [plain, Scene { ..plain, has_ducks: true }]
+      }
+    }
+  }
+
+  scenes
+}
+
+pub fn quirks_of(memory: Memory) -> List<Quirk> {
+  found = practice_scenes().filter_map(scene => quirk_in(memory, scene))
+  Quirk.all.filter(quirk => found.has(quirk))
+}
+
+fn gets_wrong(memory: Memory, scene: Scene) -> Bool { outcome_of(decide(memory, scene)).is_mistake }
+
+fn quirk_in(memory: Memory, scene: Scene) -> Quirk? {
+  if not gets_wrong(memory, scene) { return none }
+  if not gets_wrong(memory, Scene { ..scene, has_ducks: false }) { return :minds_ducks }
+  match (scene.kind.measure, scene.is_hazard()) {
+    (:depth, true) => :swims
+    (:drop, true) => :leaps
+    (:clearance, true) => if scene.partner == :pip { :never_looks_up } else { :forgets_height }
+    (:depth, false) => :balks_at_puddles
+    (:drop, false) => :balks_at_curbs
+    (:clearance, false) => :balks_at_branches
+    (:nothing, _) => :on_strike
+  }
+}
