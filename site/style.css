@@ -25,6 +25,8 @@ h3 { font-size: 1rem; }
 
 .masthead { display: flex; flex-wrap: wrap; align-items: center; gap: 8px 20px; padding: 12px 0; }
 .masthead h1 { margin-right: auto; font-size: 1.6rem; }
+[role="tabpanel"] { margin: 0; padding: 0; }
+.masthead [role="tablist"] { margin: 0; }
 .masthead em { color: var(--refuse); }
 
 /* Under the picture, every screen has a wide panel and a narrow one. */
@@ -48,7 +50,8 @@ h3 { font-size: 1rem; }
 .tag { padding: 2px 9px; border-radius: 99px; font-size: 0.85rem; font-weight: 700; white-space: nowrap; }
 .tag.go { background: var(--go-tint); color: var(--go); }
 .tag.refuse { background: var(--refuse-tint); color: var(--refuse); }
-.outcome-safe_go_ahead, .outcome-wise_refusal { background: var(--go-tint); color: var(--go); }
+.outcome-safe_go_ahead { background: var(--go-tint); color: var(--go); }
+.outcome-wise_refusal { background: var(--go); color: white; }
 .outcome-needless_refusal { background: #f7cf6e; color: #573d00; }
 .outcome-missed_hazard { background: var(--refuse); color: white; }
 

@@ -2,6 +2,7 @@
 import icons { Icon }
 import extra/sortable { Sortable }
 import ./rules/plan { Plan, Prop, most_stops, volunteers }
+import ./rules/scene { Partner }
 import ./thumbnail { Thumbnail }
 import ./words
 
@@ -23,13 +24,7 @@ pub view Planner(edit layout: Plan, on.start) {
     <section class="panel">
       <header>
         <h2>"Lay out a walk"</h2>
-        <div class="segmented" role="group" aria-label="Her partner">
-          for partner in volunteers {
-            <button aria-pressed={@layout.partner == partner} on.click={@layout.partner = partner}>
-              "With {partner.label}, {partner.height} cm"
-            </button>
-          }
-        </div>
+        <PartnerPicker chosen={edit @layout.partner}/>
         <button class="primary" disabled={@layout.stops.is_empty()} on.click={on.start()}>
           <Icon name={icons.paw_print}/>"Start the walk"
         </button>
@@ -58,6 +53,16 @@ pub view Planner(edit layout: Plan, on.start) {
         <p class="muted">"Once the walk has a stop, you can change its size here."</p>
       }
     </section>
+  </div>
+}
+
+pub view PartnerPicker(edit chosen: Partner) {
+  <div class="segmented" role="group" aria-label="Her partner">
+    for partner in volunteers {
+      <button aria-pressed={@chosen == partner} on.click={@chosen = partner}>
+        "With {partner.label}, {partner.height} cm"
+      </button>
+    }
   </div>
 }
 

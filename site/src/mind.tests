@@ -1,0 +1,45 @@
+import test_tabs { css, wait }
+import ./playing { open_with, saved_dog }
+import ./rules/schooling { branch, curb, lake, puddle, schooled_in, with_ducks }
+
+with test_tabs
+
+test "the chart shows where she draws the line" {
+  tab = open_with(schooled_in([curb(10), curb(60)]))
+  tab.click("Her mind")
+  expect tab.texts(css(".forecasts-curb button"))
+    == ["10 OK", "20 OK", "30 OK✗", "40 No", "50 No", "60 No", "70 No", "80 No"]
+  tab.click("Curb, 30 cm down. Missed hazard")
+
+  // They pull as 1/21², 1/31² and 1/91².
+  expect tab.texts(css(".pull")) == ["OK 66%", "No 30%", "OK 4%"]
+}
+
+test "the chart follows the partner and the ducks" {
+  tab = open_with(schooled_in([
+    branch(150, :pip), branch(160, :pip), puddle(8), with_ducks(lake(40)),
+  ]))
+  tab.click("Her mind")
+  missed = css(".forecasts-branch .outcome-missed_hazard b")
+  balked = css(".forecasts-puddle .outcome-needless_refusal")
+  expect tab.count(missed) == 0 and tab.count(balked) == 0
+  tab.click("With Theo, 190 cm")
+  expect tab.texts(missed) == ["160", "170", "180", "190"]
+  tab.click("Ducks")
+  expect tab.count(balked) == 5
+}
+
+test "inspecting her teaches her nothing, even with a walk waiting for its answer" {
+  tab = open_with(schooled_in([lake(80)]))
+  before = saved_dog(tab)
+  tab.click("Start the walk")
+  wait(2s)
+  tab.click("Her mind")
+  chart = tab.texts(css(".forecast"))
+  for depth in [2, 8, 14] { tab.click("Puddle, {depth} cm deep. Needless refusal") }
+  tab.press("c")
+  expect tab.texts(css(".forecast")) == chart and saved_dog(tab) == before
+  tab.click("Practice")
+  tab.press("c")
+  expect saved_dog(tab) != before
+}
