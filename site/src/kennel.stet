@@ -14,3 +14,4 @@ pub live coat = @saved.value.coat
 pub live learned = @saved.value.memory
 
 pub fn teach(lesson: Lesson) { @saved.change(pupil => pupil.memory.teach(lesson)) }
+pub fn forget(lesson: Lesson) { @saved.change(pupil => pupil.memory.forget(lesson)) }

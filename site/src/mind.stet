@@ -2,6 +2,7 @@
 import ./art/staging { Shot }
 import ./commentary { OutcomeTag }
 import ./kennel
+import ./notebook { Notebook }
 import ./planner { PartnerPicker }
 import ./reasons { Reasons }
 import ./rules/decision { decide }
@@ -9,6 +10,7 @@ import ./rules/plan { Prop }
 import ./rules/report { Outcome, outcome_of }
 import ./rules/scene { Scene }
 import ./stage { Stage }
+import ./trainers_notes { TrainersNotes }
 import ./words
 
 var imagined = Scene { kind: :puddle, size: 8 }
@@ -35,6 +37,8 @@ pub view Mind() {
       </p>
     </section>
     <Reasons decision={@thought}/>
+    <Notebook/>
+    <TrainersNotes/>
   </div>
 }
 

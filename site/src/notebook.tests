@@ -1,0 +1,29 @@
+import test_tabs { css, open_tab, wait }
+import ./playing { open_with }
+import ./rules/schooling { lake, schooled_in }
+
+with test_tabs
+
+test "a forgotten lesson stops counting, and the last one can't be forgotten" {
+  tab = open_with(schooled_in([lake(80)]))
+  tab.click("Her mind")
+  expect tab.is_visible("Juniper has 2 lessons") and tab.is_visible("Why she says no")
+  expect tab.texts(css(".notebook tr:has(.scene)")) == [
+    "Open water, 80 cm deep Corrected for going ahead No",
+    "Clear path, dry and level Praised for going ahead OK",
+  ]
+  tab.click("Forget Open water, 80 cm deep")
+  expect tab.is_visible("Juniper has 1 lesson") and tab.is_visible("Why she says OK")
+  expect tab.is_disabled("Forget Clear path, dry and level")
+}
+
+test "two tabs that are both on a walk teach the same dog, and lose nothing" {
+  (first, second) = (open_with(schooled_in([])), open_tab("/"))
+  second.click("Remove")
+  for tab in [first, second] { tab.click("Start the walk") }
+  wait(2s)
+  for tab in [first, second] { tab.click("Correct") }
+  first.click("Her mind")
+  expect first.texts(css(".notebook .scene"))
+    == ["Puddle, 8 cm deep", "Open water, 80 cm deep", "Clear path, dry and level"]
+}
