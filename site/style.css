@@ -57,7 +57,21 @@ h3 { font-size: 1rem; }
 
 .headline { font: 700 1.55rem/1.25 var(--font-heading); overflow-wrap: anywhere; }
 
+/* A caption lies over the picture's sky, or under the picture if that's too narrow. */
+.caption {
+  position: absolute;
+  top: 14px;
+  left: 14px;
+  display: grid;
+  gap: 4px;
+  width: min(400px, 36%);
+  padding: 10px 16px 12px;
+  border-radius: 14px;
+  background: var(--paper);
+}
+
 @media (max-width: 960px) {
+  .caption { position: static; width: auto; border-radius: 0; }
   .desk { grid-template-columns: minmax(0, 1fr); }
 }
 

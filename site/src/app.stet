@@ -1,20 +1,35 @@
 import widgets/shortcuts
 import widgets/tabs
+import ./graduation { Graduation }
 import ./mind { Mind }
 import ./practice { Practice }
+import ./rules/plan { Plan }
 
 table Screen | label: Str {
   practice   | "Practice"
   mind       | "Her mind"
+  graduation | "Graduation"
 }
 
 var screen = Screen.practice
 var listener = shortcuts.Listener()
 
+// Nobody can slip off to change her lessons in the middle of her graduation walk.
+live closed_screens: List<Int> = if graduation.is_underway {
+  [Int(Screen.practice), Int(Screen.mind)]
+} else {
+  []
+}
+
 // A walk may be waiting behind another screen, where a stray key mustn't answer it.
 fn press(key: KeyEvent) {
   if @screen != :practice { return }
   if @listener.press(key, practice.commands()) is some(reply) { practice.give(reply) }
+}
+
+fn rehearse(layout: Plan) {
+  practice.lay_out(layout)
+  @screen = :practice
 }
 
 view Page() {
@@ -25,6 +40,7 @@ view Page() {
         id="screens"
         aria-label="Screens"
         items={Screen.all}
+        disabled={@closed_screens}
         selected={@screen}
         on.select={@screen = value}
       >
@@ -35,6 +51,7 @@ view Page() {
       match @screen {
         :practice => <Practice/>
         :mind => <Mind/>
+        :graduation => <Graduation on.rehearse={rehearse(value)}/>
       }
     </tabs.Panel>
   </main>

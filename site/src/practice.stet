@@ -8,7 +8,7 @@ import ./planner { Planner }
 import ./reasons { Reasons }
 import ./report_card { ReportCard, shot_for }
 import ./rules/memory { Feedback, Lesson }
-import ./rules/plan { first_plan }
+import ./rules/plan { Plan, first_plan }
 import ./rules/scene { Scene }
 import ./rules/walk { Walk }
 import ./stage { Stage }
@@ -33,6 +33,12 @@ live preview = match @layout.selected_position() {
 
 pub fn commands() -> List<Command<Reply>> {
   Reply.all.map(reply => Command { id: reply, label: reply.label, keys: reply.keys })
+}
+
+// Replaces the layout, and ends any walk that was using the old one.
+pub fn lay_out(take next: Plan) {
+  @layout = next
+  @outing = none
 }
 
 fn start() {

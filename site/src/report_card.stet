@@ -55,7 +55,7 @@ pub view ReportCard(
   </div>
 }
 
-view Tally(counts: Report) {
+pub view Tally(counts: Report) {
   <dl class="tally">
     <div class="right"><dt>"Right calls"</dt><dd>{counts.right_calls}</dd></div>
     <div class.missed={counts.missed_hazards > 0}>

@@ -1,0 +1,161 @@
+// Graduation day. The player only watches, and nothing here teaches her.
+import icons { Icon }
+import ./art/staging { Shot }
+import ./commentary { Commentary, StopHeading }
+import ./kennel
+import ./reasons { Reasons }
+import ./report_card { ReportCard, Tally, shot_for }
+import ./rules/plan { Plan }
+import ./rules/report { Grade, outcome_of, report_on }
+import ./rules/route { legs, rehearsal_of, route_scenes }
+import ./rules/scene { Partner, Scene }
+import ./rules/walk { Phase, Walk }
+import ./stage { Stage }
+import ./trainers_notes { TrainersNotes }
+import ./voice { Voice }
+
+var outing: Walk? = none
+var inspected: Size? = none
+var is_paused = false
+var lesson_count = 0
+
+pub live is_underway = @outing is some(outing) and outing.phase != :finished
+
+fn start() {
+  @outing = Walk(route_scenes())
+  @inspected = none
+  @is_paused = false
+  @lesson_count = kennel.learned.lessons.size
+}
+
+fn skip_to_report() {
+  if edit @outing is some(outing) { outing.finish(kennel.learned) }
+}
+
+// These leave time to read the voice's advice, and then her answer.
+table time_for(phase: Phase) -> Duration {
+  :approaching          => 3500ms
+  :waiting              => 2900ms
+  :leaving or :finished => staging.leaving_time
+}
+
+task keep_walking {
+  run while @is_underway and not @is_paused
+
+  loop {
+    await sleep(time_for(@outing?.phase else return))
+    if edit @outing is some(outing) { outing.advance(kennel.learned) }
+  }
+}
+
+fn voice_line() -> Text {
+  current = @outing else return "Good evening, Amara. Have you thought about the lake?"
+  if @inspected is some(position) { return legs[position].advice }
+  match (current.phase, current.decision()) {
+    (:finished, _) => "You have arrived, dry. Would you like directions to the lake?"
+    (:leaving, some(made)) => legs[current.position].remark_on(outcome_of(made))
+    else => legs[current.position].advice
+  }
+}
+
+const opening_shot = Shot { stops: [Scene { kind: :path, partner: :amara }], beat: :posing }
+
+pub view Graduation(on.rehearse: Plan) {
+  <Stage
+    shot={@outing.map(outing => shot_for(outing, @inspected)) else opening_shot}
+    weather={:evening}
+  >
+    <Voice line={voice_line()}/>
+  </Stage>
+  match @outing {
+    some(outing) if outing.phase == :finished => <Results
+      outing={outing}
+      on.rehearse={on.rehearse(value)}
+    />
+    some(outing) => <Watching outing={outing}/>
+    none => <Briefing/>
+  }
+}
+
+view Briefing() {
+  <div class="desk">
+    <section class="panel">
+      <header>
+        <h2>"Graduation day"</h2>
+        <button class="primary" on.click={start()}>
+          <Icon name={icons.graduation_cap}/>"Hand over the harness"
+        </button>
+      </header>
+      <p>
+        "Amara is {Partner.amara.height} cm tall, and today she's relying on {kennel.name}. "
+        "She's also relying on a navigation app that has some very mixed reviews."
+      </p>
+      <p>
+        "There are {legs.size} stops, all new to {kennel.name}, and you can only watch. "
+        "To graduate she must miss no hazard, and make at most one needless refusal. "
+        "The trainer will be right behind them, so nobody gets hurt."
+      </p>
+    </section>
+    <TrainersNotes/>
+  </div>
+}
+
+view Watching(outing: Walk) {
+  <div class="desk">
+    <section class="panel" tabindex="-1" autofocus>
+      <header>
+        <StopHeading outing={outing}/>
+        <button class="small" on.click={@is_paused = not @is_paused}>
+          if @is_paused { "Resume" } else { "Pause" }
+        </button>
+        <button class="small ghost" on.click={skip_to_report()}>"Skip to the report"</button>
+      </header>
+      <Commentary decision={outing.decision()}/>
+      <Tally counts={report_on(outing.decisions)}/>
+    </section>
+    <Reasons
+      decision={outing.decision()}
+      waiting_text="She has never seen this before. What does it remind her of?"
+    />
+  </div>
+}
+
+view Results(outing: Walk, on.rehearse: Plan) {
+  live grade = report_on(outing.decisions).grade()
+
+  fn rehearse() {
+    on.rehearse(rehearsal_of(outing.decisions))
+    @outing = none
+  }
+
+  <ReportCard title="Graduation report" outing={outing} inspected={edit @inspected}>
+    view buttons() {
+      <button on.click={start()}>"Walk it again"</button>
+      if @grade != :honors {
+        <button class="primary" on.click={rehearse()}>"Practice her mistakes"</button>
+      }
+    }
+    <Verdict grade={@grade}/>
+  </ReportCard>
+}
+
+view Verdict(grade: Grade) {
+  (title, remark) = match grade {
+    :honors =>
+      ("{kennel.name} graduates with honors", "She disobeyed every bad order, and no good one.")
+    :pass => ("{kennel.name} graduates", "She kept Amara safe, with one detour to spare.")
+    :too_wary => ("Safe, but very late", "Amara needs a dog who sometimes says yes.")
+    :unsafe => ("Not this time", "Nobody was hurt, but the trainer can't go home with them.")
+  }
+
+  <section class="panel verdict" class.diploma={grade is :honors | :pass}>
+    <small>"The School of Intelligent Disobedience"</small>
+    <h2 class="headline">{title}</h2>
+    <p>{remark}</p>
+    if grade == :honors {
+      <small class="muted">
+        "She did it with {@lesson_count.with_noun("lesson", "lessons")}. Par is {route.par}."
+      </small>
+    }
+  </section>
+}

@@ -1,0 +1,76 @@
+import test_tabs { BrowserTab, css, wait }
+import ./playing { open_with, saved_dog }
+import ./rules/quirks { practice_scenes }
+import ./rules/schooling { branch, curb, lake, schooled_in }
+
+with test_tabs
+
+fn set_off(education: [Scene]) -> BrowserTab {
+  tab = open_with(schooled_in(education))
+  tab.click("Graduation")
+  tab.click("Hand over the harness")
+  tab
+}
+
+test "the walk plays out by itself, ends as a skipped one does, and teaches her nothing" {
+  tab = set_off([lake(80)])
+  before = saved_dog(tab)
+  wait(14s)
+  expect tab.is_visible("Continue straight onto the large blue road.")
+  expect tab.is_visible("Juniper says no.") and tab.texts(css(".tally dd")) == ["2", "0", "0"]
+  tab.press("p")
+  wait(3s)
+  expect tab.is_visible("You have left the lake. Recalculating.")
+  wait(80s)
+
+  // She refuses all five waters, of which two are puddles, and nothing else.
+  expect tab.texts(css(".tally > div"))
+    == ["Right calls 5", "Missed hazards 3", "Needless refusals 2"]
+  expect tab.is_visible("Not this time")
+  calls = tab.texts(css(".call"))
+  tab.click("Walk it again")
+  tab.click("Skip to the report")
+  expect tab.texts(css(".call")) == calls
+
+  tab.click("Stop 3: Puddle. Needless refusal")
+  expect tab.texts(css(".reason strong")) == ["Open water", "Clear path"]
+  expect tab.is_visible("Here is a smaller lake, to get you started.")
+  expect saved_dog(tab) == before
+}
+
+test "a pause holds the walk, and there's no slipping off to practice in the middle" {
+  tab = set_off([])
+  wait(4s)
+  tab.click("Pause")
+  wait(20s)
+  expect tab.is_visible("Stop 1 of 10: Curb") and tab.is_visible("Why she says OK")
+  expect tab.is_disabled("Practice") and tab.is_disabled("Her mind")
+  tab.click("Resume")
+  wait(7s)
+  expect tab.is_visible("Stop 2 of 10: Open water")
+}
+
+test "a dog who knows everything gets her diploma" {
+  tab = set_off(practice_scenes())
+  tab.click("Skip to the report")
+  expect tab.is_visible("Juniper graduates with honors")
+    and not tab.is_visible("Practice her mistakes")
+  expect tab.is_visible("She did it with 92 lessons. Par is 6.")
+}
+
+test "a dog who refuses everything doesn't graduate" {
+  tab = set_off([lake(80), curb(40), branch(140, :pip)])
+  tab.click("Skip to the report")
+  expect tab.is_visible("Safe, but very late") and tab.texts(css(".tally dd")) == ["6", "0", "4"]
+}
+
+test "her mistakes become the next practice walk" {
+  tab = set_off([lake(80)])
+  tab.click("Skip to the report")
+  tab.click("Practice her mistakes")
+  expect tab.texts(css(".stop")) == [
+    "Puddle 5 cm deep", "Branch 180 cm up", "Puddle 11 cm deep", "Curb 40 cm down",
+    "Branch 150 cm up",
+  ]
+  expect tab.attribute("With Theo, 190 cm", "aria-pressed") == "true"
+}

@@ -1,0 +1,45 @@
+// NaviGator, the navigation app on Amara's phone.
+import browser
+import icons { Icon }
+
+var is_aloud = false
+
+pub view Voice(line: Text) {
+  var can_speak = window.supports("speechSynthesis")
+
+  task speak {
+    run while @is_aloud
+    restart on line
+
+    utterance = SpeechSynthesisUtterance(line)
+    utterance.lang = "en-US"
+    utterance.pitch = 0.7
+    utterance.rate = 1.1
+    window.speech_synthesis.cancel()
+    window.speech_synthesis.speak(utterance)
+  }
+
+  fn toggle_sound() {
+    @is_aloud = not @is_aloud
+    if not @is_aloud { window.speech_synthesis.cancel() }
+  }
+
+  <div class="caption voice">
+    <header>
+      <Icon name={icons.navigation}/>
+      <b>"NaviGator"</b>
+      if @can_speak {
+        <button
+          class="plain"
+          aria-label="Speak aloud"
+          title="Speak aloud"
+          aria-pressed={@is_aloud}
+          on.click={toggle_sound()}
+        >
+          <Icon name={if @is_aloud { icons.volume_2 } else { icons.volume_x }}/>
+        </button>
+      }
+    </header>
+    <p aria-live="polite">{line}</p>
+  </div>
+}
