@@ -58,13 +58,16 @@ fn voice_line() -> Text {
   }
 }
 
-const opening_shot = Shot { stops: [Scene { kind: :path, partner: :amara }], beat: :posing }
+fn present_shot() -> Shot {
+  current = @outing
+    else return Shot { stops: [Scene { kind: :path, partner: :amara }], beat: :posing }
+  shot = shot_for(current, @inspected)
+  has_passed = report_on(current.decisions).grade() is :honors | :pass
+  if shot.beat == :finished and has_passed { Shot { ..shot, beat: :celebrating } } else { shot }
+}
 
 pub view Graduation(on.rehearse: Plan) {
-  <Stage
-    shot={@outing.map(outing => shot_for(outing, @inspected)) else opening_shot}
-    weather={:evening}
-  >
+  <Stage shot={present_shot()} weather={:evening}>
     <Voice line={voice_line()}/>
   </Stage>
   match @outing {

@@ -33,7 +33,11 @@ pub view Stage(shot: Shot, weather: Weather = :morning, children: view()) {
     <canvas
       role="img"
       aria-label={
-        if shot.beat == :finished { "The end of the walk" } else { words.describe(shot.scene()) }
+        if shot.beat is :finished | :celebrating {
+          "The end of the walk"
+        } else {
+          words.describe(shot.scene())
+        }
       }
       on.mount={await animate(element)}
     ></canvas>

@@ -21,7 +21,13 @@ pub table Mood | nod: F64 | tail: F64 | wag: F64 | is_smiling: Bool {
 }
 
 // `stride` is the point that her legs have reached in their cycle, and `pace` is from 0 to 1.
-pub data Dog { coat: Coat, mood: Mood, stride: F64 = 0.0, pace: F64 = 0.0 }
+pub data Dog {
+  coat: Coat,
+  mood: Mood,
+  stride: F64 = 0.0,
+  pace: F64 = 0.0,
+  has_graduated: Bool = false,
+}
 
 const harness_red = "#cf4436"
 
@@ -91,7 +97,7 @@ fn Dog.draw_tail(self, pen: Pen, x: F64, y: F64, seconds: F64) {
   )
 }
 
-pub fn Dog.draw_head(self, pen: Pen, seconds: F64) {
+fn Dog.draw_head(self, pen: Pen, seconds: F64) {
   if @mood.is_smiling { pen.line("M19 11 l-1 8", "#ee8088", 7.0) }
   pen.oval(0.0, 0.0, 17.0, 15.5, @coat.fur)
   pen.shape("M9 -5 L27 -3 Q32 -2 31 4 Q30 13 18 13 L6 13 Q2 4 9 -5 Z", @coat.muzzle)
@@ -114,4 +120,10 @@ pub fn Dog.draw_head(self, pen: Pen, seconds: F64) {
     () => pen.shape(ear, @coat.shade),
     turn: 0.12 + (@stride * 2.0).cos() * 0.14 * @pace,
   )
+  if @has_graduated { draw_mortarboard(pen) }
+}
+
+fn draw_mortarboard(pen: Pen) {
+  pen.shape("M-11 -12 v-9 h20 v9 Q-1 -16 -11 -12 Z M-25 -22 L-1 -30 L23 -22 L-1 -16 Z", "#23304f")
+  pen.line("M-1 -23 L-21 -20 v13", "#f2b53c", 2.2)
 }

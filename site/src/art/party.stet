@@ -10,7 +10,7 @@ pub data Party { partner: Partner, coat: Coat, beat: Beat, places: Places }
 fn mood_in(beat: Beat) -> Mood {
   match beat {
     :imagining(:refuse) | :waiting(:wise_refusal) | :waiting(:needless_refusal) => :firm
-    :leaving(_, some(:praise)) | :finished => :proud
+    :leaving(_, some(:praise)) | :finished | :celebrating => :proud
     :leaving(_, some(:correct)) => :thoughtful
     :posing | :imagining(_) | :waiting(_) => :eager
     :approaching | :leaving(_, _) => :working
@@ -45,7 +45,13 @@ pub fn Party.draw_trainer(self, pen: Pen) {
 }
 
 fn Party.dog(self) -> Dog {
-  Dog { coat: @coat, mood: mood_in(@beat), stride: @places.dog.x / 22.0, pace: @places.dog.pace }
+  Dog {
+    coat: @coat,
+    mood: mood_in(@beat),
+    stride: @places.dog.x / 22.0,
+    pace: @places.dog.pace,
+    has_graduated: @beat == :celebrating,
+  }
 }
 
 pub fn Party.draw_dog(self, pen: Pen, seconds: F64) {

@@ -1,6 +1,7 @@
 // Puts one whole frame together, from the back to the front.
 import ../rules/scene { Scene }
 import ./dog { Coat }
+import ./finale
 import ./park { Camera, Weather }
 import ./party { Party }
 import ./pen { Pen }
@@ -36,6 +37,8 @@ pub fn Frame.draw(self, pen: Pen, width: F64, height: F64) {
 
 fn Frame.draw_walk(self, pen: Pen, camera: Camera) {
   park.draw_park(pen, camera, @weather)
+  gate_x = (F64(@shot.stops.size) - 0.44) * stop_spacing
+  pen.at(gate_x, 0.0, () => finale.draw_gate(pen, "HOME AND DRY"))
   for position, scene in @shot.stops {
     x = F64(position) * stop_spacing
     if position == @shot.position or (x - @focus).abs() > camera.width + stop_spacing { continue }
@@ -46,6 +49,7 @@ fn Frame.draw_walk(self, pen: Pen, camera: Camera) {
   }
 
   pen.at(F64(@shot.position) * stop_spacing, 0.0, () => @draw_present_stop(pen))
+  if @shot.beat == :celebrating { finale.draw_confetti(pen, camera, @seconds) }
 }
 
 fn Frame.draw_present_stop(self, pen: Pen) {

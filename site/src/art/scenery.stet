@@ -30,7 +30,11 @@ pub fn draw_scene(pen: Pen, scene: Scene, seconds: F64) {
   }
 
   if scene.kind == :ramp { water.draw_boat_ramp(pen, seconds) }
-  if scene.kind == :jetty { water.draw_jetty(pen, size) }
+  if scene.kind == :jetty {
+    water.draw_jetty(pen, size)
+    pen.at(215.0, 4.0 + seconds.sin() * 1.5, () => water.draw_alligator(pen))
+  }
+
   if scene.has_ducks { draw_ducks(pen, scene, seconds) }
 }
 

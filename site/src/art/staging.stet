@@ -25,6 +25,7 @@ pub type Beat =
   | waiting(Outcome)
   | leaving(Outcome, Feedback?)
   | finished
+  | celebrating
 
 // What's happening, and at which of a walk's stops.
 pub data Shot { stops: List<Scene>, position: Size = 0, beat: Beat }
@@ -55,7 +56,7 @@ pub fn Shot.places(self, seconds: F64) -> Places {
     :waiting(outcome) if outcome.trainer_steps_in => step_in(seconds)
     :posing | :imagining(_) | :waiting(_) => in_file(waiting_place, 0.0)
     :leaving(outcome, _) => leave(@scene(), outcome, seconds)
-    :finished => in_file(stop_spacing + entrance, 0.0)
+    :finished | :celebrating => in_file(stop_spacing + entrance, 0.0)
   }
 }
 

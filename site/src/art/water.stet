@@ -82,3 +82,11 @@ pub fn draw_duck(pen: Pen, is_swimming: Bool, seconds: F64) {
   pen.dot(11.0, head, 8.5, paper)
   pen.dot(14.0, head - 2.0, 1.4, ink)
 }
+
+// This may explain a lot about the navigation app.
+pub fn draw_alligator(pen: Pen) {
+  pen.shape("M-52 0 Q-54 -14 -42 -12 Q-36 -7 -4 -10 Q4 -30 18 -22 Q32 -22 32 0 Z", "#4d8a3c")
+  pen.shape("M40 0 l8 -11 l8 11 l7 -9 l7 9 Z", "#4d8a3c")
+  pen.dot(9.0, -14.0, 5.5, "#f8e27a")
+  pen.line("M7 -17 v6 M-46 -8 h1", ink, 2.2)
+}
