@@ -79,5 +79,7 @@ h3 { font-size: 1rem; }
   .panel { padding: 12px; }
   .headline { font-size: 1.15rem; }
   main { padding-inline: 10px; }
-  .masthead h1 { font-size: 1.15rem; }
+  .masthead { gap: 0 8px; }
+  .masthead h1 { font-size: 1.1rem; }
+  .masthead [role="tablist"] { order: 1; width: 100%; }
 }

@@ -1,9 +1,12 @@
+import widgets/dialog
 import widgets/shortcuts
 import widgets/tabs
 import ./graduation { Graduation }
+import ./kennel
 import ./mind { Mind }
+import ./name_tag { NameTag }
 import ./practice { Practice }
-import ./rules/plan { Plan }
+import ./rules/plan { Plan, first_plan }
 
 table Screen | label: Str {
   practice   | "Practice"
@@ -32,6 +35,22 @@ fn rehearse(layout: Plan) {
   @screen = :practice
 }
 
+action start_over() {
+  skip if running
+
+  is_sure = await dialog.confirm(
+    "Erase her lessons?",
+    detail: "She'll know only that forward means forward.",
+    accept: "Erase them",
+    decline: "Keep them",
+    is_destructive: true,
+  )
+  if not is_sure { return }
+  kennel.forget_everything()
+  graduation.discard_report()
+  practice.lay_out(first_plan())
+}
+
 view Page() {
   <main class="light" on.keydown={press(event)}>
     <header class="masthead">
@@ -46,6 +65,7 @@ view Page() {
       >
         view label(item) { {item.label} }
       </tabs.Tabs>
+      <NameTag is_disabled={graduation.is_underway} on.start_over={start_over()}/>
     </header>
     <tabs.Panel id="screens">
       match @screen {
@@ -54,5 +74,6 @@ view Page() {
         :graduation => <Graduation on.rehearse={rehearse(value)}/>
       }
     </tabs.Panel>
+    <dialog.ConfirmDialog/>
   </main>
 }

@@ -28,6 +28,8 @@ fn start() {
   @lesson_count = kennel.learned.lessons.size
 }
 
+pub fn discard_report() { @outing = none }
+
 fn skip_to_report() {
   if edit @outing is some(outing) { outing.finish(kennel.learned) }
 }

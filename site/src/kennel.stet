@@ -15,3 +15,8 @@ pub live learned = @saved.value.memory
 
 pub fn teach(lesson: Lesson) { @saved.change(pupil => pupil.memory.teach(lesson)) }
 pub fn forget(lesson: Lesson) { @saved.change(pupil => pupil.memory.forget(lesson)) }
+pub fn forget_everything() { @saved.change(pupil => pupil.memory = Memory()) }
+
+pub fn restyle(new_name: Text, new_coat: Coat) {
+  @saved.change(pupil => pupil = Pupil { ..pupil, name: new_name, coat: new_coat })
+}

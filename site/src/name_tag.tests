@@ -1,0 +1,31 @@
+import test_tabs { css }
+import ./playing { open_with, saved_dog }
+import ./rules/schooling { lake, schooled_in }
+
+with test_tabs
+
+test "she can be renamed, though not to nothing, and keeps her lessons" {
+  tab = open_with(schooled_in([lake(80)]))
+  tab.click("Your dog, Juniper")
+  tab.type("Name", "  ")
+  expect tab.is_disabled("Save")
+  tab.type("Name", " Nope ")
+  tab.type("Coat", "Black")
+  tab.click("Save")
+  tab.reload()
+  tab.click("Her mind")
+  expect tab.is_visible("Nope has 2 lessons")
+  tab.click("Your dog, Nope")
+  expect tab.value("Coat") == "black"
+}
+
+test "starting over asks first, and then takes the old report with it" {
+  tab = open_with(schooled_in([lake(80)]))
+  before = saved_dog(tab)
+  for step in ["Graduation", "Hand over the harness", "Skip to the report"] { tab.click(step) }
+  for step in ["Your dog, Juniper", "Start over", "Keep them"] { tab.click(step) }
+  expect saved_dog(tab) == before and tab.is_visible("Graduation report")
+  for step in ["Your dog, Juniper", "Start over", "Erase them"] { tab.click(step) }
+  expect tab.texts(css(".name-tag")) == ["Juniper 1 lesson"]
+    and not tab.is_visible("Graduation report")
+}
