@@ -41,11 +41,14 @@ h3 { font-size: 1rem; }
   border: 1px solid var(--rule);
   border-radius: 18px;
   background: var(--paper);
-  outline: none;
 }
 
 .panel > header { display: flex; flex-wrap: wrap; align-items: center; gap: 8px 12px; }
 .panel > header > :first-child { margin-right: auto; }
+.panel h2:focus { outline: none; }
+
+/* The buttons that end a walk are down here, out of the way of a double click on its start. */
+.panel > footer { display: flex; justify-content: center; gap: 8px; margin-top: auto; }
 
 .tag { padding: 2px 9px; border-radius: 99px; font-size: 0.85rem; font-weight: 700; white-space: nowrap; }
 .tag.go { background: var(--go-tint); color: var(--go); }

@@ -10,7 +10,9 @@ pub view OutcomeTag(outcome: Outcome) {
 }
 
 pub view StopHeading(outing: Walk) {
-  <h2>"Stop {outing.position + 1} of {outing.stops.size}: {words.scene_name(outing.scene())}"</h2>
+  <h2 tabindex="-1" autofocus>
+    "Stop {outing.position + 1} of {outing.stops.size}: {words.scene_name(outing.scene())}"
+  </h2>
 }
 
 // The decision is none while she's still on her way to the stop.

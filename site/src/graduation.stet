@@ -107,16 +107,16 @@ view Briefing() {
 
 view Watching(outing: Walk) {
   <div class="desk">
-    <section class="panel" tabindex="-1" autofocus>
-      <header>
-        <StopHeading outing={outing}/>
-        <button class="small" on.click={@is_paused = not @is_paused}>
-          if @is_paused { "Resume" } else { "Pause" }
-        </button>
-        <button class="small ghost" on.click={skip_to_report()}>"Skip to the report"</button>
-      </header>
+    <section class="panel">
+      <StopHeading outing={outing}/>
       <Commentary decision={outing.decision()}/>
       <Tally counts={report_on(outing.decisions)}/>
+      <footer>
+        <button on.click={@is_paused = not @is_paused}>
+          if @is_paused { "Resume" } else { "Pause" }
+        </button>
+        <button class="ghost" on.click={skip_to_report()}>"Skip to the report"</button>
+      </footer>
     </section>
     <Reasons
       decision={outing.decision()}

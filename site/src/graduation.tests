@@ -74,3 +74,10 @@ test "her mistakes become the next practice walk" {
   ]
   expect tab.attribute("With Theo, 190 cm", "aria-pressed") == "true"
 }
+
+test "a double click on the start doesn't skip the walk" {
+  tab = open_with(schooled_in([]))
+  tab.click("Graduation")
+  tab.double_click("Hand over the harness")
+  expect tab.is_visible("Stop 1 of 10: Curb")
+}

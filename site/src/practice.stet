@@ -89,15 +89,13 @@ view Walking(outing: Walk) {
   }
 
   <div class="desk">
-    <section class="panel" tabindex="-1" autofocus>
-      <header>
-        <StopHeading outing={outing}/>
-        <button class="small ghost" on.click={@outing = none}>"End the walk"</button>
-      </header>
+    <section class="panel">
+      <StopHeading outing={outing}/>
       <Commentary decision={outing.decision()}/>
       <div class="replies">
         for reply in Reply.all { <ReplyButton reply={reply} outing={outing}/> }
       </div>
+      <footer><button class="small ghost" on.click={@outing = none}>"End the walk"</button></footer>
     </section>
     <Reasons
       decision={outing.decision()}

@@ -97,3 +97,9 @@ test "the report counts the walk, and explains each choice as it was made" {
 
   expect tab.texts(css(".tally dd")) == ["4", "0", "0"] and not tab.is_visible("Why she says no")
 }
+
+test "a double click on the start doesn't end the walk" {
+  tab = open_with(Memory())
+  tab.double_click("Start the walk")
+  expect tab.is_focused(css("h2", text: "Stop 1 of 4: Open water"))
+}

@@ -22,8 +22,8 @@ pub view ReportCard(
   children: view(),
 ) {
   <div class="desk">
-    <section class="panel" tabindex="-1" autofocus>
-      <header><h2>{title}</h2> buttons()</header>
+    <section class="panel">
+      <header><h2 tabindex="-1" autofocus>{title}</h2> buttons()</header>
       <Tally counts={report_on(outing.decisions)}/>
       <div class="calls">
         for position, decision in outing.decisions key position {
