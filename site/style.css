@@ -60,15 +60,15 @@ h3 { font-size: 1rem; }
 
 .headline { font: 700 1.55rem/1.25 var(--font-heading); overflow-wrap: anywhere; }
 
-/* A caption lies over the picture's sky, or under the picture if that's too narrow. */
+/* A caption lies over the picture's soil, or under the picture if that's too narrow. */
 .caption {
   position: absolute;
-  top: 14px;
-  left: 14px;
+  bottom: 10px;
+  left: 10px;
   display: grid;
-  gap: 4px;
-  width: min(400px, 36%);
-  padding: 10px 16px 12px;
+  gap: 2px;
+  width: 46%;
+  padding: 8px 16px 10px;
   border-radius: 14px;
   background: var(--paper);
 }
@@ -81,6 +81,7 @@ h3 { font-size: 1rem; }
 @media (max-width: 700px) {
   .panel { padding: 12px; }
   .headline { font-size: 1.15rem; }
+  html { scroll-padding-top: 250px; }
   main { padding-inline: 10px; }
   .masthead { gap: 0 8px; }
   .masthead h1 { font-size: 1.1rem; }

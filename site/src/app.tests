@@ -1,4 +1,4 @@
-import test_tabs { css, open_tab, wait }
+import test_tabs { css, open_blank_tab, open_tab, wait }
 
 with test_tabs
 
@@ -8,4 +8,29 @@ test "the park is drawn, with the sky above and the soil below" {
   sky = tab.color_at(css(".stage canvas"), 600.0, 2.0)
   soil = tab.color_at(css(".stage canvas"), 30.0, 360.0)
   expect sky.b > sky.r and soil.r > soil.b
+}
+
+test "a newcomer is welcomed, and so is someone whose save can't be read" {
+  tab = open_blank_tab()
+  tab.store(:local, "dog", each(none, "woof", `{"memory":{"lessons":[]}}`))
+  tab.visit("/")
+  expect tab.has_text(css(".caption"), "This is Juniper.")
+  tab.click("Start the walk")
+  expect tab.count(css(".caption")) == 0
+}
+
+test "every screen fits a phone" {
+  tab = open_tab("/")
+  tab.resize(360, 740)
+  for step in [
+    "Surprise her",
+    "Start the walk",
+    "Her mind",
+    "Graduation",
+    "Hand over the harness",
+    "Skip to the report",
+  ] {
+    tab.click(step)
+    expect not tab.overflows_horizontally(css("html"))
+  }
 }

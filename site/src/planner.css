@@ -20,7 +20,7 @@
   min-width: 0;
   height: 24px;
   min-height: 0;
-  background: #fffdf6b0;
+  background-color: #fffdf6b0;
 }
 
 .stop {
@@ -40,3 +40,8 @@
 .stop[aria-pressed="true"] { border-color: var(--go); background: var(--go-tint); }
 
 .no-stops { padding: 42px 16px; border: 2px dashed var(--rule); border-radius: 12px; text-align: center; }
+
+@media (max-width: 700px) {
+  .stops { grid-template-columns: repeat(4, minmax(0, 1fr)); gap: 0; }
+  .stop, .stop small { font-size: 0.78rem; }
+}

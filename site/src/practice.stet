@@ -7,7 +7,7 @@ import ./kennel
 import ./planner { Planner }
 import ./reasons { Reasons }
 import ./report_card { ReportCard, shot_for }
-import ./rules/memory { Feedback, Lesson }
+import ./rules/memory { Feedback, Lesson, puppy_school }
 import ./rules/plan { Plan, first_plan }
 import ./rules/scene { Scene }
 import ./rules/walk { Walk }
@@ -60,12 +60,24 @@ pub fn give(reply: Reply) {
 }
 
 pub view Practice() {
-  <Stage shot={@outing.map(outing => shot_for(outing, @inspected)) else @preview}/>
+  <Stage shot={@outing.map(outing => shot_for(outing, @inspected)) else @preview}>
+    if @outing is none and kennel.learned.lessons == [puppy_school] { <Welcome/> }
+  </Stage>
   match @outing {
     some(outing) if outing.phase == :finished => <Debrief outing={outing}/>
     some(outing) => <Walking outing={outing}/>
     none => <Planner layout={edit @layout} on.start={start()}/>
   }
+}
+
+view Welcome() {
+  <div class="caption">
+    <strong>"This is {kennel.name}. She'll do anything she's told, which is the problem."</strong>
+    <p>
+      "A guide dog has to know when to disobey. "
+      "Start the walk, and praise or correct each choice that she makes."
+    </p>
+  </div>
 }
 
 view Debrief(outing: Walk) {

@@ -13,7 +13,7 @@ pub view TrainersNotes() {
       <p class="note"><strong>{quirk.symptom}</strong><br/>{quirk.cure}</p>
     }
     if @found.is_empty() {
-      <p>"She gets everything right that the school can set up. She's ready to graduate."</p>
+      <p>"She gets everything right that the school can set up. On to graduation!"</p>
     } else if @found.size > most_notes {
       <small class="muted">"He has {@found.size - most_notes} more, for later."</small>
     }
