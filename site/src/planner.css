@@ -13,14 +13,10 @@
 /* This is the handle that extra/sortable puts on each stop. */
 .stops :global(li > button:first-child) {
   position: absolute;
-  top: 7px;
-  left: 7px;
+  top: 3px;
+  left: 1px;
   z-index: 1;
-  width: 24px;
-  min-width: 0;
-  height: 24px;
-  min-height: 0;
-  background-color: #fffdf6b0;
+  color: var(--ink);
 }
 
 .stop {

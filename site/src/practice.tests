@@ -76,7 +76,7 @@ test "the report counts the walk, and explains each choice as it was made" {
   }
 
   expect tab.texts(css(".tally > div"))
-    == ["Right calls 1", "Missed hazards 2", "Needless refusals 1"]
+    == ["Right call 1", "Missed hazards 2", "Needless refusal 1"]
   expect tab.texts(css(".call"))
     == ["Missed hazard", "Needless refusal", "Safe go-ahead", "Missed hazard"]
   expect tab.texts(css(".note strong"))

@@ -1,10 +1,11 @@
 .tally { display: grid; grid-template-columns: repeat(3, 1fr); gap: 8px; margin: 0; }
-.tally > div { display: flex; align-items: center; gap: 0 10px; padding: 6px 14px; border-radius: 12px; background: #f1ebdc; }
+.tally > div { display: flex; align-items: center; gap: 0 10px; padding: 6px 14px; border-radius: 12px; }
 .tally dt { margin: 0; color: inherit; font-size: 1rem; }
 .tally dd { order: -1; margin: 0; font-size: 1.7rem; font-weight: 700; }
 .tally .right { background: var(--go-tint); color: var(--go); }
 .tally .missed { background: var(--refuse-tint); color: var(--refuse); }
 .tally .needless { background: #fdebbb; color: #573d00; }
+.tally .zero { background: #f1ebdc; color: inherit; }
 
 .calls { display: grid; grid-auto-columns: minmax(0, 120px); grid-auto-flow: column; }
 

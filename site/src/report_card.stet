@@ -57,12 +57,17 @@ pub view ReportCard(
 
 pub view Tally(counts: Report) {
   <dl class="tally">
-    <div class="right"><dt>"Right calls"</dt><dd>{counts.right_calls}</dd></div>
-    <div class.missed={counts.missed_hazards > 0}>
-      <dt>"Missed hazards"</dt><dd>{counts.missed_hazards}</dd>
-    </div>
-    <div class.needless={counts.needless_refusals > 0}>
-      <dt>"Needless refusals"</dt><dd>{counts.needless_refusals}</dd>
-    </div>
+    <Count noun="Right call" count={counts.right_calls} class="right"/>
+    <Count noun="Missed hazard" count={counts.missed_hazards} class="missed"/>
+    <Count noun="Needless refusal" count={counts.needless_refusals} class="needless"/>
   </dl>
+}
+
+view Count(noun: Str, count: Int, ...div) {
+  <div class.zero={count == 0} ...>
+    <dt>
+      if count == 1 { "{noun}" } else { "{noun}s" }
+    </dt>
+    <dd>{count}</dd>
+  </div>
 }

@@ -7,7 +7,7 @@ import ./rules/scene { Scene }
 
 fn paint(canvas: HTMLCanvasElement, scene: Scene) {
   pen = pen_for(canvas) else return
-  top = if scene.kind.measure == :clearance { -280.0 } else { -150.0 }
+  top = if scene.kind.measure == :clearance { min(-280.0, -75.0 - F64(scene.size)) } else { -150.0 }
   camera = Camera { left: scenery.span(scene) / 2.0 - 205.0, width: 410.0, top }
   scale = F64(canvas.client_width) / camera.width
   pen.at(-camera.left * scale, -top * scale, () => {
