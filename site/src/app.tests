@@ -34,3 +34,11 @@ test "every screen fits a phone" {
     expect not tab.overflows_horizontally(css("html"))
   }
 }
+
+test "nothing that a person might do breaks the page" {
+  set_time_limit(120s)
+  tab = open_tab("/")
+  tab.set_frame_rate(2)
+  tab.click(each("Start the walk", "Her mind", "Graduation"))
+  tab.run_random_steps(50)
+}

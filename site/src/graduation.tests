@@ -81,3 +81,12 @@ test "a double click on the start doesn't skip the walk" {
   tab.double_click("Hand over the harness")
   expect tab.is_visible("Stop 1 of 10: Curb")
 }
+
+test "speech is off at first, and the walk goes on once it's turned on" {
+  tab = set_off([])
+  expect tab.attribute("Speak aloud", "aria-pressed") == "false"
+  tab.click("Speak aloud")
+  wait(8s)
+  expect tab.attribute("Speak aloud", "aria-pressed") == "true"
+  expect tab.is_visible("You see? You can trust me completely.")
+}

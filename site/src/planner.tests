@@ -47,3 +47,12 @@ test "a surprise walk has six stops, and the first is selected" {
   expect stops(tab).size == 6
   expect tab.texts(css(".stop[aria-pressed=true]")) == [stops(tab)[0]]
 }
+
+test "stops can be put in another order, which the walk follows" {
+  tab = open_tab("/")
+  tab.drag("Move Open water", to: css(".stop", showing: "Curb"))
+  expect tab.texts(css(".stop strong")) == ["Puddle", "Curb", "Open water", "Branch"]
+  expect tab.is_visible("Stop 3: Open water")
+  tab.click("Start the walk")
+  expect tab.is_visible("Stop 1 of 4: Puddle")
+}

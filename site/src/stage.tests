@@ -1,0 +1,60 @@
+import test_tabs { BrowserTab, TestColor, css, wait }
+import ./playing { open_with }
+import ./rules/schooling { lake, schooled_in }
+
+with test_tabs
+
+const trainers_vest = TestColor { r: 0xf5, g: 0xc3, b: 0x31, a: 255 }
+const pips_coat = TestColor { r: 0x8a, g: 0x5f, b: 0xb0, a: 255 }
+const theos_hair = TestColor { r: 0x3b, g: 0x2c, b: 0x25, a: 255 }
+const yellow_fur = TestColor { r: 0xe9, g: 0xb4, b: 0x65, a: 255 }
+
+// Reads the picture at a point that's given in centimeters, from the scene's near edge and up from
+// the path. In a test's window the canvas is 1240 by 408, and a centimeter is 0.85 pixels.
+fn color_at(tab: BrowserTab, along: F64, up: F64) -> TestColor {
+  wait(1500ms)
+  tab.color_at(css(".stage canvas"), 620.0 + along * 0.85, 408.0 - (162.0 + up) * 0.85)
+}
+
+// The cutaway begins 24 cm below the middle of the path.
+fn is_wet_at(tab: BrowserTab, depth: F64) -> Bool {
+  color = color_at(tab, 200.0, -24.0 - depth)
+  color.b > color.r
+}
+
+fn is_leafy_at(tab: BrowserTab, height: F64) -> Bool { color_at(tab, 63.0, height).r < 100 }
+
+test "water is drawn as deep as the slider says" {
+  tab = open_with(schooled_in([]))
+  expect is_wet_at(tab, 77.0) and not is_wet_at(tab, 83.0)
+  tab.type("Size", "120")
+  expect is_wet_at(tab, 117.0) and not is_wet_at(tab, 123.0)
+}
+
+test "a branch and a partner are drawn at their true heights" {
+  tab = open_with(schooled_in([]))
+  tab.set_reduced_motion(each(false, true))
+  tab.click(css(".stop", showing: "Branch"))
+  expect is_leafy_at(tab, 144.0) and not is_leafy_at(tab, 136.0)
+  tab.click("With Theo, 190 cm")
+  expect color_at(tab, -210.0, 187.0) == theos_hair and color_at(tab, -210.0, 194.0) != theos_hair
+}
+
+test "she sits when she refuses, and the trainer blocks the path only when she doesn't" {
+  knows_better = each(false, true)
+  tab = open_with(if knows_better { schooled_in([lake(80)]) } else { schooled_in([]) })
+  tab.click("Start the walk")
+  wait(2s)
+  expect (color_at(tab, -42.0, 80.0) == trainers_vest) == not knows_better
+  expect (color_at(tab, -160.0, 15.0) == yellow_fur) == knows_better
+}
+
+test "after a missed hazard, her partner goes round behind the lake" {
+  tab = open_with(schooled_in([]))
+  tab.set_reduced_motion(true)
+  tab.click("Start the walk")
+  wait(2s)
+  expect color_at(tab, -220.0, 75.0) == pips_coat
+  tab.click("Praise")
+  expect color_at(tab, -220.0, 150.0) == pips_coat
+}
