@@ -7,6 +7,20 @@ import ./mind { Mind }
 import ./name_tag { NameTag }
 import ./practice { Practice }
 import ./rules/plan { Plan, first_plan }
+import ./rules/walk { Walk }
+
+// Inspecting a decision never teaches her anything. On every screen, the only lesson that can be
+// saved is the one that came of praising or correcting her on a walk.
+claim before kennel.teach(lesson) { Walk.answer returned some(lesson) }
+
+claim never uses Storage.set except [
+  kennel.teach,
+  kennel.forget,
+  kennel.forget_everything,
+  kennel.restyle,
+]
+
+claim before kennel.forget_everything() { dialog.confirm returned true }
 
 table Screen | label: Str {
   practice   | "Practice"

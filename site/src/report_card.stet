@@ -48,7 +48,7 @@ pub view ReportCard(
       </small>
     </section>
     if @inspected is some(position) {
-      <Reasons decision={outing.decisions.get(position)}/>
+      <Reasons decision={copy outing.decisions.get(position)}/>
     } else {
       children()
     }
