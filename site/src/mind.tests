@@ -13,6 +13,9 @@ test "the chart shows where she draws the line" {
 
   // They pull as 1/21², 1/31² and 1/91².
   expect tab.texts(css(".pull")) == ["OK 66%", "No 30%", "OK 4%"]
+
+  // A full bar is 92 pixels wide.
+  expect tab.bounding_boxes(css(".bar > div")).map(box => box.width.round()) == [61.0, 28.0, 4.0]
 }
 
 test "the chart follows the partner and the ducks" {

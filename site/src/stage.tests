@@ -1,5 +1,6 @@
 import test_tabs { BrowserTab, TestColor, css, wait }
 import ./playing { open_with }
+import ./rules/quirks { practice_scenes }
 import ./rules/schooling { lake, schooled_in }
 
 with test_tabs
@@ -8,6 +9,9 @@ const trainers_vest = TestColor { r: 0xf5, g: 0xc3, b: 0x31, a: 255 }
 const pips_coat = TestColor { r: 0x8a, g: 0x5f, b: 0xb0, a: 255 }
 const theos_hair = TestColor { r: 0x3b, g: 0x2c, b: 0x25, a: 255 }
 const yellow_fur = TestColor { r: 0xe9, g: 0xb4, b: 0x65, a: 255 }
+const black_fur = TestColor { r: 0x45, g: 0x43, b: 0x4d, a: 255 }
+const roadbed = TestColor { r: 0x50, g: 0x52, b: 0x5b, a: 255 }
+const mortarboard = TestColor { r: 0x23, g: 0x30, b: 0x4f, a: 255 }
 
 // Reads the picture at a point that's given in centimeters, from the scene's near edge and up from
 // the path. In a test's window the canvas is 1240 by 408, and a centimeter is 0.85 pixels.
@@ -57,4 +61,35 @@ test "after a missed hazard, her partner goes round behind the lake" {
   expect color_at(tab, -220.0, 75.0) == pips_coat
   tab.click("Praise")
   expect color_at(tab, -220.0, 150.0) == pips_coat
+}
+
+test "the road lies as far below a curb as the slider says" {
+  tab = open_with(schooled_in([]))
+  tab.click("Add curb")
+  tab.type("Size", "60")
+  expect color_at(tab, 200.0, -24.0 - 63.0) == roadbed
+}
+
+test "she's drawn in the coat that was chosen" {
+  tab = open_with(schooled_in([]))
+  tab.click("Your dog, Juniper")
+  tab.type("Coat", "Black")
+  tab.click("Save")
+  expect color_at(tab, -160.0, 48.0) == black_fur
+}
+
+test "only a graduate wears the cap" {
+  is_educated = each(false, true)
+  tab = open_with(if is_educated { schooled_in(practice_scenes()) } else { schooled_in([]) })
+  for step in ["Graduation", "Hand over the harness", "Skip to the report"] { tab.click(step) }
+  expect (color_at(tab, -112.0, 101.0) == mortarboard) == is_educated
+}
+
+test "a stop's thumbnail follows its slider" {
+  tab = open_with(schooled_in([]))
+  thumbnail = css(".stop[aria-pressed=true] canvas")
+  deep = tab.color_at(thumbnail, 52.0, 46.0)
+  tab.type("Size", "20")
+  shallow = tab.color_at(thumbnail, 52.0, 46.0)
+  expect deep.b > deep.r and shallow.b < shallow.r
 }
