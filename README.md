@@ -30,7 +30,7 @@ She never sees what's really dangerous. That's water over 15 cm deep, a drop of 
 |-|-|-|
 | Every choice comes from her stored lessons. | A decision's reasons are her three closest lessons, or all of them if she has fewer. Her choice has at least as much pull as the other, and one of those lessons calls for it. In the very scene that a lesson is about, she does what it says. | What makes two scenes alike, the exact pull of a lesson that isn't a match, and the breaking of ties. |
 | The player can see which lessons decided it. | A walk has one decision for each stop that it has reached, and moving on or answering her never changes an earlier one. | That the page shows those lessons and their shares, which are each rounded. |
-| Inspecting a decision never teaches her. | On every screen, she's taught only the lesson that answering a waiting choice gave, and then she's no longer waiting. Nothing else saves, apart from erasing lessons and changing her name or coat. | That only Praise and Correct answer her, and that the chart, the reports and graduation leave her save as it was. |
+| Inspecting a decision never teaches her. | On every screen, she's taught only the lesson that answering a waiting choice gave, and then she's no longer waiting. Nothing else saves, apart from erasing lessons and changing her name or coat. | That only Praise and Correct answer her, that each of those saves stores just what it should, and that the chart, the reports and graduation leave her save as it was. |
 | The report counts the two mistakes apart. | Missed hazards are her go-aheads at hazards, and needless refusals are her refusals of safe scenes. With the right calls, they add up to all her decisions. Which counts pass is proved too. | That the page shows those counts, and the right verdict. |
 | A trainer always steps in before harm. | Whatever she was taught, no decision's outcome is to walk through a hazard. The trainer steps in just when she goes ahead at one. Anything at or below head height is a hazard, and so is water or a drop of 40 cm or more. | The exact limits, and that the animation keeps everyone out of the hazard. |
 
