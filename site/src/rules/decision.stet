@@ -30,6 +30,19 @@ fn recall(memory: Memory, scene: Scene) -> List<Lesson> {
     }
   }
 
+  claim every rank in 1..result.size {
+    difference(scene, result[rank - 1].scene) <= difference(scene, result[rank].scene)
+  }
+
+  // A lesson that's left out is older than any that's recalled and is just as close.
+  claim every lesson in memory.lessons {
+    result.has(lesson) or every near in result {
+      if difference(scene, near.scene) == difference(scene, lesson.scene) {
+        appears_before(memory.lessons, near, lesson)
+      }
+    }
+  }
+
   var closest = memory.lessons.sorted_by(lesson => difference(scene, lesson.scene))
   closest.truncate(lessons_recalled)
   closest
@@ -43,6 +56,9 @@ fn pull_of(lesson: Lesson, scene: Scene) -> Pull {
     result <= full_pull / 4
   }
 
+  spec gap = difference(scene, lesson.scene)
+  claim result == full_pull / ((gap + 1) * (gap + 1))
+
   distance = difference(scene, lesson.scene) + 1
   full_pull / (distance * distance)
 }
@@ -53,26 +69,47 @@ pub fn decide(memory: Memory, scene: Scene) -> Decision {
   claim every reason in result.reasons { memory.lessons.has(reason.lesson) }
   claim every reason in result.reasons { reason.pull == pull_of(reason.lesson, scene) }
 
+  // She never sees what's really dangerous.
+  claim never uses Scene.is_hazard
+
   reasons = recall(memory, scene).map(lesson => Reason { lesson, pull: pull_of(lesson, scene) })
   Decision { scene, reasons }
 }
 
 pub fn Decision.pull_toward(self, choice: Choice) -> Int {
+  // A lesson backs the choice that she was praised for, or the opposite of the one that she was
+  // corrected for. It does so with all of its pull, and no other lesson counts.
+  claim result
+    == @reasons
+      .filter(it => (it.lesson.choice == choice) == (it.lesson.feedback == :praise))
+      .sum(it => Int(it.pull))
+
   @reasons.sum(reason => if reason.lesson.moral() == choice { Int(reason.pull) } else { 0 })
 }
 
 // When the vote is tied, she stops.
 pub fn Decision.choice(self) -> Choice {
   claim every other: Choice { @pull_toward(result) >= @pull_toward(other) }
+  claim if @pull_toward(:go) == @pull_toward(:refuse) { result == :refuse }
   claim any reason in @reasons { reason.lesson.moral() == result }
+  claim never uses Scene.is_hazard
 
   if @pull_toward(:go) > @pull_toward(:refuse) { :go } else { :refuse }
 }
 
 // A pull's share of the whole vote, to the nearest percent.
-pub fn Decision.percent(self, pull: Int) -> Int {
+pub fn Decision.percent(self, pull: Pull) -> Int {
+  spec total = @reasons.sum(reason => Int(reason.pull))
+  claim 2 * (result * total - pull * 100).abs() <= total
+
   whole = @pull_toward(:go) + @pull_toward(:refuse)
   (pull * 100 + whole / 2) / whole
+}
+
+// No lesson pulls harder than one that's more like the scene.
+pub proof fn closer_pulls_harder(near: Lesson, far: Lesson, scene: Scene) {
+  require difference(scene, near.scene) <= difference(scene, far.scene)
+  claim pull_of(near, scene) >= pull_of(far, scene)
 }
 
 // She has no instincts. She never refuses, or goes ahead, unless some lesson tells her to.

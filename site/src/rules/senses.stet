@@ -1,5 +1,5 @@
 // How a scene strikes the dog, and how unlike each other two scenes seem to her.
-import ./scene { Scene }
+import ./scene { Centimeters, Scene }
 
 // How much each thing stands out just by being there, against a centimeter's difference in size.
 // Water stands out so much that a puddle is more like a lake than like a dry path. Ducks never
@@ -57,4 +57,20 @@ pub proof fn likeness_is_mutual(one: Scene, other: Scene) {
 // The game is fair, because a hazard never looks exactly like something safe.
 pub proof fn danger_can_be_sensed(one: Scene, other: Scene) {
   claim if one.is_hazard() != other.is_hazard() { difference(one, other) > 0 }
+}
+
+// She tells scenes apart by their shape, their size and their ducks, and by her partner only when
+// there's something overhead. So a lesson never replaces one about a scene that differs in those.
+pub proof fn what_she_tells_apart(one: Scene, other: Scene) {
+  claim (difference(one, other) == 0)
+    == (one.kind.measure == other.kind.measure
+      and (one.kind.measure == :nothing or one.size == other.size)
+      and (one.kind.measure != :clearance or one.partner == other.partner)
+      and one.has_ducks == other.has_ducks)
+}
+
+// Of two scenes that differ only in size, each centimeter counts the same.
+pub proof fn likeness_follows_size(scene: Scene, size: Centimeters) {
+  require scene.kind.measure != :nothing
+  claim difference(scene, Scene { ..scene, size }) == (scene.size - size).abs()
 }
