@@ -18,9 +18,14 @@ pub type Walk {
   claim @decisions.size == if @phase == :approaching { @position } else { @position + 1 }
   claim every index in 0..@decisions.size { @decisions[index].scene == @stops[index] }
   claim if @phase == :finished { @decisions.size == @stops.size }
+  // Whatever happens next, the route stays the same, and so does each decision that she has made.
+  claim every method {
+    @stops == old @stops and @decisions.starts_with(old @decisions)
+  }
 
 pub fn Walk.new(take stops: List<Scene>) -> Walk {
   require not stops.is_empty()
+  claim result.stops == old stops and result.decisions.is_empty()
 
   Walk { stops }
 }
@@ -28,11 +33,29 @@ pub fn Walk.new(take stops: List<Scene>) -> Walk {
 pub fn Walk.scene(self) -> Scene { @stops[@position] }
 
 // Her decision at the present stop, which is none until she gets there.
-pub fn Walk.decision(self) -> Decision? { @decisions.get(@position) }
+pub fn Walk.decision(self) -> Decision? {
+  claim (result is none) == (@phase == :approaching)
+  claim if result is some(made) { made == @decisions.last() and made.scene == @scene() }
+
+  @decisions.get(@position)
+}
+
+// Each stop takes three phases.
+spec fn Walk.phases_left(self) -> Int {
+  in_later_stops = 3 * (@stops.size - @position - 1)
+  match @phase {
+    :approaching => in_later_stops + 3
+    :waiting => in_later_stops + 2
+    :leaving => in_later_stops + 1
+    :finished => 0
+  }
+}
 
 // Moves on to the next phase. It only reads her memory, so walking teaches her nothing.
 pub fn Walk.advance(edit self, memory: Memory) {
-  claim @stops == old @stops
+  // She waits once at each stop, so she can't be answered twice, or pass one with no chance to be.
+  claim (@phase == :waiting) == (old @phase == :approaching)
+  claim @phases_left() == max((old self).phases_left() - 1, 0)
   claim if old @phase == :approaching {
     @decisions == old @decisions + [decide(memory, @scene())]
   } else {
@@ -59,6 +82,12 @@ pub fn Walk.advance(edit self, memory: Memory) {
 pub fn Walk.answer(edit self, feedback: Feedback) -> Lesson? {
   claim (result is not none) == (old @phase == :waiting)
   claim @phase != :waiting and @decisions == old @decisions
+  claim if result is none {
+    identical(self, old self)
+  } else {
+    @phase == :leaving and @feedback == feedback
+  }
+
   claim if result is some(lesson) {
     lesson == Lesson { scene: @scene(), choice: @decisions[@position].choice(), feedback }
   }
@@ -69,8 +98,17 @@ pub fn Walk.answer(edit self, feedback: Feedback) -> Lesson? {
   Lesson { scene: @scene(), choice: @decisions[@position].choice(), feedback }
 }
 
+// Skips to the end. Each stop that she hasn't reached is decided by `memory`, as on a full walk.
 pub fn Walk.finish(edit self, memory: Memory) {
+  claim terminates
   claim @phase == :finished
+  claim every index in (old @decisions).size..@stops.size {
+    @decisions[index] == decide(memory, @stops[index])
+  }
 
-  while @phase != :finished { @advance(memory) }
+  while @phase != :finished {
+    decreases @phases_left()
+
+    @advance(memory)
+  }
 }

@@ -1,5 +1,5 @@
 import ./memory { Choice }
-import ./schooling { lake, puddle }
+import ./schooling { lake, puddle, schooled_in }
 
 test "she can be answered only once, and only after she has chosen" {
   var walk = Walk([lake(90)])
@@ -18,6 +18,15 @@ test "a lesson counts from the very next stop, and earlier decisions stay as the
   expect walk.decisions.map(decision => decision.choice()) == [Choice.go, :refuse]
   expect walk.decisions.map(decision => decision.reasons.size) == [1, 2]
   expect walk.feedback is none
+}
+
+test "skipping from any point decides every later stop by the lessons that she has by then" {
+  var walk = Walk([lake(90), lake(60), lake(30)])
+  (steps, reached) = each((0, 0), (1, 1), (3, 1), (4, 2), (6, 2), (7, 3), (9, 3))
+  for _ in 0..steps { walk.advance(Memory()) }
+  walk.finish(schooled_in([lake(90)]))
+  expect walk.decisions.map(decision => decision.choice())
+    == List.filled(reached, Choice.go) + List.filled(3 - reached, Choice.refuse)
 }
 
 test "a finished walk stays finished" {
