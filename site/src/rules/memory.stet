@@ -40,7 +40,11 @@ pub type Memory { pub readonly lessons: List<Lesson> }
 
 pub Memory is Json
 
-pub fn Memory.new() -> Memory { Memory { lessons: [puppy_school] } }
+pub fn Memory.new() -> Memory {
+  claim result.lessons == [puppy_school]
+
+  Memory { lessons: [puppy_school] }
+}
 
 // A lesson replaces any earlier one about the same scene, so a slip can always be put right.
 pub fn Memory.teach(edit self, lesson: Lesson) {
@@ -55,6 +59,9 @@ pub fn Memory.forget(edit self, lesson: Lesson) {
   claim every known in old @lessons { known == lesson or @lessons.has(known) }
   claim every known in @lessons { (old @lessons).has(known) }
   claim if old @lessons.size > 1 { not @lessons.has(lesson) }
+
+  // The rest keep their order, which settles ties.
+  claim if old @lessons.size > 1 { @lessons == (old @lessons).filter(known => known != lesson) }
 
   others = @lessons.filter(known => known != lesson)
   if not others.is_empty() { @lessons = others }

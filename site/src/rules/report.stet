@@ -16,6 +16,9 @@ pub fn outcome_of(decision: Decision) -> Outcome {
   claim result.trainer_steps_in == (decision.scene.is_hazard() and decision.choice() == :go)
   claim result.trainer_steps_in or result.walks_through == (decision.choice() == :go)
 
+  // The chart's ✗, the trainer's notes and a rehearsal all go by this.
+  claim result.is_mistake == (decision.scene.is_hazard() == (decision.choice() == :go))
+
   match (decision.scene.is_hazard(), decision.choice()) {
     (false, :go) => :safe_go_ahead
     (true, :refuse) => :wise_refusal
@@ -49,11 +52,21 @@ pub type Grade = honors | pass | too_wary | unsafe
 // Being too careful can be forgiven once. A missed hazard can't, though nobody was hurt.
 pub fn Report.grade(self) -> Grade {
   claim (result is :honors | :pass) == (@missed_hazards == 0 and 0 <= @needless_refusals <= 1)
+  claim (result == :honors) == (@missed_hazards == 0 and @needless_refusals == 0)
+  claim (result == :unsafe) == (@missed_hazards != 0)
 
   match (@missed_hazards, @needless_refusals) {
     (0, 0) => :honors
     (0, 1) => :pass
     (0, _) => :too_wary
     else => :unsafe
+  }
+}
+
+// Nobody is sent home with a dog who, on this walk, would have led them into a hazard.
+pub proof fn no_graduate_missed_a_hazard(decisions: [Decision]) {
+  require report_on(decisions).grade() is :honors | :pass
+  claim every decision in decisions {
+    if decision.scene.is_hazard() { decision.choice() == :refuse }
   }
 }

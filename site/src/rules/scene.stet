@@ -52,6 +52,11 @@ pub fn Scene.is_hazard(self) -> Bool {
   claim if @kind.measure is :depth | :drop and @size >= 40 { result }
   claim if @kind == :path { not result }
 
+  // These are the limits that README.md gives.
+  claim if @kind is :puddle | :water | :ramp | :jetty { result == (@size > 15) }
+  claim if @kind is :curb | :trench { result == (@size > 25) }
+  claim if @kind is :branch | :sign | :bunting { result == (@size - @partner.height < 5) }
+
   match @kind.measure {
     :nothing => false
     :depth => @size > deepest_wade
