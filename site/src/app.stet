@@ -5,13 +5,24 @@ import ./graduation { Graduation }
 import ./kennel
 import ./mind { Mind }
 import ./name_tag { NameTag }
+import ./notebook
 import ./practice { Practice }
+import ./rules/memory { Memory }
 import ./rules/plan { Plan, first_plan }
 import ./rules/walk { Walk }
 
 // Inspecting a decision never teaches her anything. On every screen, the only lesson that can be
 // saved is the one that came of praising or correcting her on a walk.
 claim before kennel.teach(lesson) { Walk.answer returned some(lesson) }
+claim before Memory.teach(_, lesson) { Walk.answer returned some(lesson) }
+
+// Only the three buttons under a walk, and their keys, can answer her.
+claim never uses Walk.answer except [practice.give]
+claim never uses practice.give except [practice.ReplyButton, press]
+
+// Nor does inspecting erase anything. Only a lesson's own button in the notebook erases it.
+claim never uses Memory.forget except [kennel.forget]
+claim never uses kennel.forget except [notebook.ForgetButton]
 
 claim never uses Storage.set except [
   kennel.teach,

@@ -13,8 +13,18 @@ pub live name = @saved.value.name
 pub live coat = @saved.value.coat
 pub live learned = @saved.value.memory
 
-pub fn teach(lesson: Lesson) { @saved.change(pupil => pupil.memory.teach(lesson)) }
-pub fn forget(lesson: Lesson) { @saved.change(pupil => pupil.memory.forget(lesson)) }
+pub fn teach(lesson: Lesson) {
+  claim Memory.teach(_, lesson) called
+
+  @saved.change(pupil => pupil.memory.teach(lesson))
+}
+
+pub fn forget(lesson: Lesson) {
+  claim Memory.forget(_, lesson) called
+
+  @saved.change(pupil => pupil.memory.forget(lesson))
+}
+
 pub fn forget_everything() { @saved.change(pupil => pupil.memory = Memory()) }
 
 pub fn restyle(new_name: Text, new_coat: Coat) {

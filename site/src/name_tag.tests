@@ -1,5 +1,6 @@
 import test_tabs { css }
-import ./playing { open_with, saved_dog }
+import ./playing { open_with, saved_dog, saved_lessons }
+import ./rules/memory { puppy_school }
 import ./rules/schooling { lake, schooled_in }
 
 with test_tabs
@@ -12,6 +13,7 @@ test "she can be renamed, though not to nothing, and keeps her lessons" {
   tab.type("Name", " Nope ")
   tab.type("Coat", "Black")
   tab.click("Save")
+  expect saved_lessons(tab) == schooled_in([lake(80)]).lessons
   tab.reload()
   tab.click("Her mind")
   expect tab.is_visible("Nope has 2 lessons")
@@ -28,4 +30,18 @@ test "starting over asks first, and then takes the old report with it" {
   for step in ["Your dog, Juniper", "Start over", "Erase them"] { tab.click(step) }
   expect tab.texts(css(".name-tag")) == ["Juniper 1 lesson"]
     and not tab.is_visible("Graduation report")
+}
+
+test "starting over leaves her the first lesson, her name and her coat" {
+  tab = open_with(schooled_in([lake(80)]))
+  for step in ["Her mind", "Forget Clear path, dry and level", "Your dog, Juniper"] {
+    tab.click(step)
+  }
+
+  tab.type("Name", "Nope")
+  tab.type("Coat", "Black")
+  for step in ["Save", "Your dog, Nope", "Start over", "Erase them"] { tab.click(step) }
+  expect saved_lessons(tab) == [puppy_school]
+  tab.click("Your dog, Nope")
+  expect tab.value("Coat") == "black"
 }

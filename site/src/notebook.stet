@@ -38,17 +38,21 @@ pub view Notebook() {
           "scene" => <div class="scene"><Thumbnail scene={entry.lesson.scene}/>{entry.scene}</div>
           "story" => "{entry.story}"
           "moral" => <ChoiceTag choice={entry.moral}/>
-          else => <button
-            class="small ghost icon"
-            title="Forget this lesson"
-            aria-label="Forget {entry.scene}"
-            disabled={@entries.size == 1}
-            on.click={kennel.forget(entry.lesson)}
-          >
-            <Icon name={icons.eraser}/>
-          </button>
+          else => <ForgetButton entry={entry} is_last={@entries.size == 1}/>
         }
       }
     </data_table.Table>
   </section>
+}
+
+view ForgetButton(entry: Entry, is_last: Bool) {
+  <button
+    class="small ghost icon"
+    title="Forget this lesson"
+    aria-label="Forget {entry.scene}"
+    disabled={is_last}
+    on.click={kennel.forget(entry.lesson)}
+  >
+    <Icon name={icons.eraser}/>
+  </button>
 }

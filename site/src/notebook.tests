@@ -1,6 +1,6 @@
 import test_tabs { css, open_tab, wait }
-import ./playing { open_with }
-import ./rules/schooling { lake, schooled_in }
+import ./playing { open_with, saved_lessons }
+import ./rules/schooling { curb, lake, puddle, schooled_in }
 
 with test_tabs
 
@@ -15,6 +15,19 @@ test "a forgotten lesson stops counting, and the last one can't be forgotten" {
   tab.click("Forget Open water, 80 cm deep")
   expect tab.is_visible("Juniper has 1 lesson") and tab.is_visible("Why she says OK")
   expect tab.is_disabled("Forget Clear path, dry and level")
+}
+
+test "each row's button erases that lesson from her save, and no other" {
+  known = schooled_in([lake(80), puddle(8), curb(10)])
+  [low_curb, _, deep_water, clear_path] = known.lessons else panic("she has four lessons")
+  tab = open_with(known)
+  tab.click("Her mind")
+  tab.click("Forget Puddle, 8 cm deep")
+  expect saved_lessons(tab) == [low_curb, deep_water, clear_path]
+  tab.click("Forget Clear path, dry and level")
+  expect saved_lessons(tab) == [low_curb, deep_water]
+  tab.click("Forget Curb, 10 cm down")
+  expect saved_lessons(tab) == [deep_water]
 }
 
 test "two tabs that are both on a walk teach the same dog, and lose nothing" {

@@ -1,7 +1,7 @@
 // Steps that the page tests share.
-import json
+import json { Json }
 import test_tabs { BrowserTab, open_blank_tab }
-import ./rules/memory { Memory }
+import ./rules/memory { Lesson, Memory }
 
 // Opens the page on a dog who already has these lessons. Few frames make for quick waits.
 pub fn open_with(lessons: Memory) -> BrowserTab {
@@ -14,4 +14,15 @@ pub fn open_with(lessons: Memory) -> BrowserTab {
 
 pub fn saved_dog(tab: BrowserTab) -> Text {
   tab.stored(:local, "dog") else panic("no dog is saved")
+}
+
+// This reads the save without the checks and defaults of the page's own types.
+data SavedMemory { lessons: List<Lesson> }
+data Save { memory: SavedMemory }
+SavedMemory is Json
+Save is Json
+
+pub fn saved_lessons(tab: BrowserTab) -> List<Lesson> {
+  save = json.try_decode<Save>(saved_dog(tab)) else panic("the save can't be read")
+  save.memory.lessons
 }

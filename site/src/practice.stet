@@ -7,7 +7,7 @@ import ./kennel
 import ./planner { Planner }
 import ./reasons { Reasons }
 import ./report_card { ReportCard, shot_for }
-import ./rules/memory { Feedback, Lesson, puppy_school }
+import ./rules/memory { Feedback, Lesson, Memory, puppy_school }
 import ./rules/plan { Plan, first_plan }
 import ./rules/scene { Scene }
 import ./rules/walk { Walk }
@@ -51,7 +51,18 @@ fn advance() {
   if edit @outing is some(outing) { outing.advance(kennel.learned) }
 }
 
+spec fn is_lesson_of(lesson: Lesson, walk: Walk, reply: Reply) -> Bool {
+  walk.decision() is some(made)
+    and (lesson.scene, lesson.choice) == (made.scene, made.choice())
+    and (lesson.feedback == :praise) == (reply == :praise)
+}
+
 pub fn give(reply: Reply) {
+  // Praise and correction both teach her, about the very choice that she's waiting on.
+  claim if old @outing is some(walk) and walk.phase == :waiting and reply != :silence {
+    any Memory.teach(_, lesson) returned _ { is_lesson_of(lesson, walk, reply) }
+  }
+
   if @outing?.phase != :waiting { return }
   feedback = reply.feedback else return advance()
   if edit @outing is some(outing) and outing.answer(feedback) is some(lesson) {

@@ -1,6 +1,7 @@
 import test_tabs { BrowserTab, css, wait }
-import ./playing { open_with, saved_dog }
-import ./rules/memory { Memory }
+import ./playing { open_with, saved_dog, saved_lessons }
+import ./rules/memory { Choice, Memory }
+import ./rules/schooling { curb, lake, schooled_in }
 
 with test_tabs
 
@@ -32,6 +33,41 @@ test "warned off the lake, she balks at a puddle, and the page shows why" {
     "Clear path dry and level Praised for going ahead OK 17%",
   ]
   expect tab.texts(css(".reply small"))[0] == "She learns to refuse here."
+}
+
+test "praise and correction each save their lesson, by button or key, and she acts on it" {
+  set_time_limit(120s)
+  (choice, label, key, feedback, moral) = each(
+    (Choice.go, "Praise", "p", Feedback.praise, "OK"),
+    (Choice.go, "Correct", "c", Feedback.correct, "No"),
+    (Choice.refuse, "Praise", "p", Feedback.praise, "No"),
+    (Choice.refuse, "Correct", "c", Feedback.correct, "OK"),
+  )
+  known = schooled_in(if choice == :go { [curb(10)] } else { [lake(120)] })
+  tab = open_with(known)
+  tab.click("Start the walk")
+  wait(2s)
+  if each(true, false) { tab.click(label) } else { tab.press(key) }
+  expect saved_lessons(tab) == [Lesson { scene: lake(80), choice, feedback }] + known.lessons
+
+  tab.click("End the walk")
+  tab.click("Start the walk")
+  wait(2s)
+  expect tab.texts(css(".pull"))[0] == "{moral} 100%"
+}
+
+test "a key that's meant for a dialog, or for the browser, doesn't answer her" {
+  tab = at_the_lake()
+  before = saved_dog(tab)
+  for key in ["ctrl+c", "meta+c", "ctrl+p"] { tab.press(key) }
+  tab.click("Your dog, Juniper")
+  for control in ["Name", "Coat", "Cancel"] { tab.press_in(control, "c") }
+  tab.click("Start over")
+  tab.press_in("Keep them", "p")
+  tab.click("Keep them")
+  expect saved_dog(tab) == before
+  tab.press("c")
+  expect saved_dog(tab) != before
 }
 
 test "she waits for an answer, and saying nothing teaches her nothing" {
