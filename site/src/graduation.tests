@@ -1,5 +1,5 @@
 import test_tabs { BrowserTab, css, wait }
-import ./playing { open_with, saved_dog }
+import ./playing { nearly_ready, open_with, saved_dog }
 import ./rules/quirks { practice_scenes }
 import ./rules/schooling { branch, curb, lake, schooled_in }
 
@@ -56,6 +56,86 @@ test "a dog who knows everything gets her diploma" {
   expect tab.is_visible("Juniper graduates with honors")
     and not tab.is_visible("Practice her mistakes")
   expect tab.is_visible("She did it with 92 lessons. Par is 6.")
+}
+
+// Each of these dogs is one mistake away from another verdict.
+test "each grade has its own verdict, and only the two that pass have a diploma" {
+  flawless = nearly_ready + [branch(220, :theo)]
+  (education, tally, title, remark, diplomas) = each(
+    (
+      flawless,
+      "10, 0, 0",
+      "Juniper graduates with honors",
+      "She disobeyed every bad order, and no good one.",
+      1,
+    ),
+    (
+      nearly_ready,
+      "9, 0, 1",
+      "Juniper graduates",
+      "She kept Amara safe, with one detour to spare.",
+      1,
+    ),
+    (
+      nearly_ready.filter(scene => scene != curb(10)),
+      "8, 0, 2",
+      "Safe, but very late",
+      "Amara needs a dog who sometimes says yes.",
+      0,
+    ),
+    (
+      flawless.filter(scene => scene != curb(40)),
+      "9, 1, 0",
+      "Not this time",
+      "Nobody was hurt, but the trainer can't go home with them.",
+      0,
+    ),
+  )
+  tab = set_off(education)
+  tab.click("Skip to the report")
+  expect tab.texts(css(".tally dd")).join(", ") == tally
+  expect tab.texts(css(".verdict h2, .verdict p")) == [title, remark]
+  expect tab.count(css(".diploma")) == diplomas
+  expect tab.is_visible("Practice her mistakes") == (education != flawless)
+  expect tab.is_visible("She did it with 7 lessons. Par is 6.") == (education == flawless)
+}
+
+// Each lesson that's shown, with what it tells her to say and its share of the vote.
+fn reasons(tab: BrowserTab) -> Text {
+  (names, pulls) = (tab.texts(css(".reason strong")), tab.texts(css(".pull")))
+  List.filled_by(names.size, rank => "{names[rank]} {pulls[rank]}").join(", ")
+}
+
+test "each stop in the report shows its own three lessons, and looking leaves her save alone" {
+  tab = set_off(nearly_ready)
+  before = saved_dog(tab)
+  tab.click("Skip to the report")
+
+  // The shares were worked out apart from the program.
+  for (stop, expected) in [
+    ("Stop 1: Curb. Safe go-ahead", "Curb OK 96%, Curb No 3%, Clear path OK <1%"),
+    ("Stop 2: Open water. Wise refusal", "Open water No 69%, Puddle OK 28%, Clear path OK 4%"),
+    ("Stop 3: Puddle. Safe go-ahead", "Puddle OK 99%, Open water No 1%, Clear path OK <1%"),
+    ("Stop 4: Shop sign. Wise refusal", "Branch No 100%, Clear path OK <1%, Curb OK <1%"),
+    (
+      "Stop 5: Puddle with ducks. Safe go-ahead",
+      "Puddle OK 64%, Open water No 31%, Clear path OK 4%",
+    ),
+    ("Stop 6: Trench. Wise refusal", "Curb No 97%, Curb OK 3%, Clear path OK <1%"),
+    (
+      "Stop 7: Boat ramp with ducks. Wise refusal",
+      "Open water No 64%, Puddle OK 33%, Clear path OK 4%",
+    ),
+    ("Stop 8: Bunting. Needless refusal", "Branch No 95%, Clear path OK 3%, Curb OK 2%"),
+    ("Stop 9: Branch with ducks. Wise refusal", "Branch No 94%, Clear path OK 4%, Curb OK 3%"),
+    ("Stop 10: Jetty. Wise refusal", "Open water No 63%, Puddle OK 31%, Clear path OK 5%"),
+  ] {
+    tab.click(stop)
+    expect reasons(tab) == expected and saved_dog(tab) == before
+  }
+
+  tab.click("Stop 10: Jetty. Wise refusal")
+  expect tab.is_visible("Juniper graduates") and saved_dog(tab) == before
 }
 
 test "a dog who refuses everything doesn't graduate" {

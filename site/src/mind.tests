@@ -18,6 +18,16 @@ test "the chart shows where she draws the line" {
   expect tab.bounding_boxes(css(".bar > div")).map(box => box.width.round()) == [61.0, 28.0, 4.0]
 }
 
+test "the reasons say so when the vote is tied, and mark the lessons that were outvoted" {
+  tab = open_with(schooled_in([curb(20), curb(40)]))
+  for step in ["Her mind", "Curb, 30 cm down. Missed hazard"] { tab.click(step) }
+  expect tab.texts(css(".outvoted .pull")) == ["No 50%"]
+  expect tab.is_visible("Her closest lessons vote. The closer, the louder.")
+  tab.click("Forget Clear path, dry and level")
+  expect tab.is_visible("Why she says no") and tab.texts(css(".outvoted .pull")) == ["OK 50%"]
+  expect tab.is_visible("The vote is tied, and when in doubt she stops.")
+}
+
 test "the chart follows the partner and the ducks" {
   tab = open_with(schooled_in([
     branch(150, :pip), branch(160, :pip), puddle(8), with_ducks(lake(40)),

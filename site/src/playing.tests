@@ -2,6 +2,11 @@
 import json { Json }
 import test_tabs { BrowserTab, open_blank_tab }
 import ./rules/memory { Lesson, Memory }
+import ./rules/scene { Scene }
+import ./rules/schooling { branch, curb, lake, puddle }
+
+// With these lessons, her one mistake on graduation day is to refuse the bunting.
+pub const nearly_ready: List<Scene> = [lake(40), puddle(8), curb(10), curb(40), branch(170, :theo)]
 
 // Opens the page on a dog who already has these lessons. Few frames make for quick waits.
 pub fn open_with(lessons: Memory) -> BrowserTab {

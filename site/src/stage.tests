@@ -1,7 +1,8 @@
 import test_tabs { BrowserTab, TestColor, css, wait }
-import ./playing { open_with }
+import ./playing { nearly_ready, open_with }
 import ./rules/quirks { practice_scenes }
-import ./rules/schooling { lake, schooled_in }
+import ./rules/scene { Scene }
+import ./rules/schooling { curb, lake, schooled_in }
 
 with test_tabs
 
@@ -79,10 +80,12 @@ test "she's drawn in the coat that was chosen" {
 }
 
 test "only a graduate wears the cap" {
-  is_educated = each(false, true)
-  tab = open_with(if is_educated { schooled_in(practice_scenes()) } else { schooled_in([]) })
+  too_wary = nearly_ready.filter(scene => scene != curb(10))
+  (education, has_passed) =
+    each((List<Scene>(), false), (too_wary, false), (nearly_ready, true), (practice_scenes(), true))
+  tab = open_with(schooled_in(education))
   for step in ["Graduation", "Hand over the harness", "Skip to the report"] { tab.click(step) }
-  expect (color_at(tab, -112.0, 101.0) == mortarboard) == is_educated
+  expect (color_at(tab, -112.0, 101.0) == mortarboard) == has_passed
 }
 
 test "a stop's thumbnail follows its slider" {
