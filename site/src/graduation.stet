@@ -5,6 +5,7 @@ import ./commentary { Commentary, StopHeading }
 import ./kennel
 import ./reasons { Reasons }
 import ./report_card { ReportCard, Tally, shot_for }
+import ./rules/memory { Memory }
 import ./rules/plan { Plan }
 import ./rules/report { Grade, outcome_of, report_on }
 import ./rules/route { legs, rehearsal_of, route_scenes }
@@ -17,7 +18,9 @@ import ./voice { Voice }
 var outing: Walk? = none
 var inspected: Size? = none
 var is_paused = false
-var lesson_count = 0
+
+// She walks by the lessons that she set off with, though another tab may change her meanwhile.
+var memory_at_start = Memory()
 
 pub live is_underway = @outing is some(outing) and outing.phase != :finished
 
@@ -25,13 +28,13 @@ fn start() {
   @outing = Walk(route_scenes())
   @inspected = none
   @is_paused = false
-  @lesson_count = kennel.learned.lessons.size
+  @memory_at_start = kennel.learned
 }
 
 pub fn discard_report() { @outing = none }
 
 fn skip_to_report() {
-  if edit @outing is some(outing) { outing.finish(kennel.learned) }
+  if edit @outing is some(outing) { outing.finish(@memory_at_start) }
 }
 
 // These leave time to read the voice's advice, and then her answer.
@@ -46,7 +49,7 @@ task keep_walking {
 
   loop {
     await sleep(time_for(@outing?.phase else return))
-    if edit @outing is some(outing) { outing.advance(kennel.learned) }
+    if edit @outing is some(outing) { outing.advance(@memory_at_start) }
   }
 }
 
@@ -159,7 +162,7 @@ view Verdict(grade: Grade) {
     <p>{remark}</p>
     if grade == :honors {
       <small class="muted">
-        "She did it with {@lesson_count.with_noun("lesson", "lessons")}. Par is {route.par}."
+        "She did it with {@memory_at_start.lessons.size.with_noun("lesson", "lessons")}. Par is {route.par}."
       </small>
     }
   </section>

@@ -1,4 +1,4 @@
-import test_tabs { BrowserTab, css, wait }
+import test_tabs { BrowserTab, css, open_tab, wait }
 import ./playing { nearly_ready, open_with, saved_dog }
 import ./rules/quirks { practice_scenes }
 import ./rules/schooling { branch, curb, lake, schooled_in }
@@ -48,6 +48,20 @@ test "a pause holds the walk, and there's no slipping off to practice in the mid
   tab.click("Resume")
   wait(7s)
   expect tab.is_visible("Stop 2 of 10: Open water")
+}
+
+test "another tab can't change the lessons that she set off with, until she walks again" {
+  tab = set_off(nearly_ready + [branch(220, :theo)])
+  other = open_tab("/")
+  other.set_frame_rate(2)
+  for step in ["Her mind", "Forget Curb, 40 cm down"] { other.click(step) }
+  expect tab.texts(css(".name-tag")) == ["Juniper 6 lessons"]
+  other.close()
+  if each(true, false) { tab.click("Skip to the report") } else { wait(100s) }
+  expect tab.texts(css(".tally dd")) == ["10", "0", "0"]
+  expect tab.is_visible("She did it with 7 lessons. Par is 6.")
+  for step in ["Walk it again", "Skip to the report"] { tab.click(step) }
+  expect tab.texts(css(".tally dd")) == ["9", "1", "0"]
 }
 
 test "a dog who knows everything gets her diploma" {
