@@ -8,6 +8,8 @@ import ./water
 
 // How much of the path a scene takes up.
 pub fn span(scene: Scene) -> F64 {
+  claim 150.0 <= result <= 350.0
+
   match scene.kind {
     :puddle => 150.0 + F64(min(scene.size, 15)) * 5.0
     :water | :ramp | :jetty => 350.0

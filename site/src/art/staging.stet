@@ -1,4 +1,4 @@
-// Where everyone stands at each moment. Nothing here draws, so tests can follow every footstep.
+// Where everyone stands at each moment. Nothing here draws, so a proof can follow every footstep.
 import ../rules/memory { Choice, Feedback }
 import ../rules/report { Outcome, outcome_of }
 import ../rules/scene { Scene }
@@ -60,6 +60,24 @@ pub fn Shot.places(self, seconds: F64) -> Places {
   }
 }
 
+// Whatever she was taught, and at every moment of the walk, nobody stands in a hazard.
+pub proof fn nobody_is_placed_in_a_hazard(walk: Walk, seconds: F64) {
+  require walk.scene().is_hazard(), is_within_a_lifetime(seconds)
+  claim shot_of(walk).places(seconds).are_clear_of(walk.scene())
+}
+
+spec fn Places.are_clear_of(self, scene: Scene) -> Bool {
+  @dog.is_clear_of(scene) and @partner.is_clear_of(scene) and @trainer.is_clear_of(scene)
+}
+
+// It's short of the scene, beyond it, or right out on the side path.
+spec fn Spot.is_clear_of(self, scene: Scene) -> Bool {
+  @x < -10.0 or @x > span(scene) + 10.0 or @y < -80.0
+}
+
+// A proof about floats needs a range. This one is over 300 years.
+spec fn is_within_a_lifetime(seconds: F64) -> Bool { 0.0 <= seconds <= 1e10 }
+
 fn in_file(x: F64, pace: F64) -> Places {
   Places {
     dog: Spot { x, pace },
@@ -83,6 +101,10 @@ fn step_in(seconds: F64) -> Places {
 
 // They pause for a moment, so that her praise or correction can sink in.
 fn leave(scene: Scene, outcome: Outcome, seconds: F64) -> Places {
+  claim if is_within_a_lifetime(seconds) and not outcome.walks_through {
+    result.are_clear_of(scene)
+  }
+
   start = if outcome.trainer_steps_in { caught_place } else { waiting_place }
   progress = ((seconds - 0.6) / 2.5).clamp(0.0, 1.0)
   var places = in_file(mix(start, stop_spacing + entrance, progress), min(progress * 20.0, 1.0))
@@ -90,16 +112,45 @@ fn leave(scene: Scene, outcome: Outcome, seconds: F64) -> Places {
     places.trainer = Spot { x: blocking_place }
   }
 
+  prove if is_within_a_lifetime(seconds) {
+    -1e4 <= places.dog.x <= 1e4
+      and -1e4 <= places.partner.x <= 1e4
+      and -1e4 <= places.trainer.x <= 1e4
+  }
+
   places.dog.y = footing(scene, outcome, places.dog.x)
   places.partner.y = footing(scene, outcome, places.partner.x)
 
-  // A trainer who has blocked the path backs onto the side path as the others go by.
+  // A trainer who has blocked the path backs onto the side path as the others go by. He's all the
+  // way over by the time that he reaches the scene.
+  prove if is_within_a_lifetime(seconds) and places.trainer.x >= -10.0 {
+    (places.dog.x - start) / 190.0 >= 1.0
+  }
+
   places.trainer.y =
     footing(scene, outcome, places.trainer.x) * ease((places.dog.x - start) / 190.0)
+  prove if is_within_a_lifetime(seconds) and not outcome.walks_through {
+    places.dog.is_clear_of(scene)
+  }
+
+  prove if is_within_a_lifetime(seconds) and not outcome.walks_through {
+    places.partner.is_clear_of(scene)
+  }
+
+  prove if is_within_a_lifetime(seconds)
+      and not outcome.walks_through
+      and -10.0 <= places.trainer.x <= span(scene) + 10.0 {
+    places.trainer.y < -80.0
+  }
+
   places
 }
 
 fn footing(scene: Scene, outcome: Outcome, x: F64) -> F64 {
+  claim if not outcome.walks_through and -10.0 <= x <= span(scene) + 10.0 {
+    -100.0 < result < -80.5
+  }
+
   if not outcome.walks_through { return side_path(scene, x) }
   if scene.kind.measure != :drop { return 0.0 }
   F64(scene.size) * ease((x - 10.0) / 40.0) * ease((span(scene) + 10.0 - x) / 40.0)
@@ -107,12 +158,17 @@ fn footing(scene: Scene, outcome: Outcome, x: F64) -> F64 {
 
 // Every scene has a way round, which curves behind it through the grass.
 pub fn side_path(scene: Scene, x: F64) -> F64 {
+  claim if -10.0 <= x <= span(scene) + 10.0 { -100.0 < result < -80.5 }
+
   -86.0 * ease((x + 122.0) / 115.0) * ease((span(scene) + 148.0 - x) / 115.0)
 }
 
 fn mix(from: F64, to: F64, fraction: F64) -> F64 { from + (to - from) * fraction }
 
 fn ease(fraction: F64) -> F64 {
+  claim if fraction >= 0.97 { 0.94 <= result <= 1.07 }
+  claim if fraction >= 1.0 { result == 1.0 }
+
   along = fraction.clamp(0.0, 1.0)
   along * along * (3.0 - 2.0 * along)
 }
