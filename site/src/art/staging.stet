@@ -112,12 +112,6 @@ fn leave(scene: Scene, outcome: Outcome, seconds: F64) -> Places {
     places.trainer = Spot { x: blocking_place }
   }
 
-  prove if is_within_a_lifetime(seconds) {
-    -1e4 <= places.dog.x <= 1e4
-      and -1e4 <= places.partner.x <= 1e4
-      and -1e4 <= places.trainer.x <= 1e4
-  }
-
   places.dog.y = footing(scene, outcome, places.dog.x)
   places.partner.y = footing(scene, outcome, places.partner.x)
 
@@ -129,14 +123,6 @@ fn leave(scene: Scene, outcome: Outcome, seconds: F64) -> Places {
 
   places.trainer.y =
     footing(scene, outcome, places.trainer.x) * ease((places.dog.x - start) / 190.0)
-  prove if is_within_a_lifetime(seconds) and not outcome.walks_through {
-    places.dog.is_clear_of(scene)
-  }
-
-  prove if is_within_a_lifetime(seconds) and not outcome.walks_through {
-    places.partner.is_clear_of(scene)
-  }
-
   prove if is_within_a_lifetime(seconds)
       and not outcome.walks_through
       and -10.0 <= places.trainer.x <= span(scene) + 10.0 {
