@@ -9,6 +9,13 @@ import ./words
 
 // The picture goes back to the stop that's being inspected, if there is one.
 pub fn shot_for(outing: Walk, inspected: Size?) -> Shot {
+  claim if inspected is some(stop) {
+    result.scene() == outing.decisions[stop].scene
+      and result.beat == :waiting(outcome_of(outing.decisions[stop]))
+  } else {
+    result == shot_of(outing)
+  }
+
   position = inspected else return shot_of(outing)
   Shot { stops: outing.stops, position, beat: :waiting(outcome_of(outing.decisions[position])) }
 }

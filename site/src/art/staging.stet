@@ -1,4 +1,5 @@
 // Where everyone stands at each moment. Nothing here draws, so a proof can follow every footstep.
+import ../rules/decision { Decision }
 import ../rules/memory { Choice, Feedback }
 import ../rules/report { Outcome, outcome_of }
 import ../rules/scene { Scene }
@@ -51,6 +52,13 @@ pub data Places { dog: Spot, partner: Spot, trainer: Spot }
 pub fn Spot.scale(self) -> F64 { 1.0 + min(@y, 0.0) / 600.0 }
 
 pub fn Shot.places(self, seconds: F64) -> Places {
+  // Until they leave a stop, nobody is in its scene. That covers a preview, the chart and a report.
+  claim if is_within_a_lifetime(seconds)
+      and @beat is not :leaving(_, _)
+      and @position < @stops.size {
+    result.are_clear_of(@scene())
+  }
+
   match @beat {
     :approaching => approach(seconds)
     :waiting(outcome) if outcome.trainer_steps_in => step_in(seconds)
@@ -64,6 +72,22 @@ pub fn Shot.places(self, seconds: F64) -> Places {
 pub proof fn nobody_is_placed_in_a_hazard(walk: Walk, seconds: F64) {
   require walk.scene().is_hazard(), is_within_a_lifetime(seconds)
   claim shot_of(walk).places(seconds).are_clear_of(walk.scene())
+}
+
+// If she goes ahead at a hazard, the trainer is between her and it within a second. At any other
+// choice he stays behind her.
+pub proof fn trainer_blocks_the_way(walk: Walk, made: Decision, seconds: F64) {
+  require walk.phase == :waiting,
+    walk.decision() == made,
+    1.0 <= seconds,
+    is_within_a_lifetime(seconds)
+
+  spec places = shot_of(walk).places(seconds)
+  claim if made.scene.is_hazard() and made.choice() == :go {
+    places.partner.x < places.dog.x < places.trainer.x < 0.0
+  } else {
+    places.trainer.x < places.dog.x
+  }
 }
 
 spec fn Places.are_clear_of(self, scene: Scene) -> Bool {
@@ -93,6 +117,10 @@ fn approach(seconds: F64) -> Places {
 
 // She sets off, and the trainer sprints round in front of her.
 fn step_in(seconds: F64) -> Places {
+  claim if seconds >= 1.0 and is_within_a_lifetime(seconds) {
+    result.partner.x < result.dog.x < result.trainer.x < 0.0
+  }
+
   progress = ease(seconds / 0.55)
   pace = min((1.0 - progress) * 5.0, 1.0)
   trainer = Spot { x: mix(waiting_place - trainer_gap, blocking_place, progress), pace }
