@@ -1,5 +1,6 @@
 import test_tabs { BrowserTab, css, open_tab, wait }
-import ./playing { nearly_ready, open_with, saved_dog }
+import ./playing { expect_reasons, expect_tally, nearly_ready, open_with, saved_dog }
+import ./rules/decision { decide }
 import ./rules/quirks { practice_scenes }
 import ./rules/schooling { branch, curb, lake, schooled_in }
 
@@ -35,7 +36,26 @@ test "the walk plays out by itself, ends as a skipped one does, and teaches her 
   tab.click("Stop 3: Puddle. Needless refusal")
   expect tab.texts(css(".reason strong")) == ["Open water", "Clear path"]
   expect tab.is_visible("Here is a smaller lake, to get you started.")
+  expect tab.name_of(css(".stage canvas")) == "Puddle, 6 cm deep"
   expect saved_dog(tab) == before
+
+  // The stop that was being inspected doesn't carry over to the next walk.
+  tab.click("Walk it again")
+  expect tab.name_of(css(".stage canvas")) == "Curb, 14 cm down"
+}
+
+test "as she walks, each stop shows its own reasons, and the tally keeps up" {
+  education = [lake(80), branch(160, :theo)]
+  decisions = route_scenes().map(scene => decide(schooled_in(education), scene))
+  tab = set_off(education)
+  wait(5s)
+  for position, made in decisions {
+    expect_reasons(tab, made)
+    expect_tally(tab, decisions[..position + 1])
+    wait(9500ms)
+  }
+
+  expect tab.texts(css(".tally dd")) == ["6", "1", "3"]
 }
 
 test "a pause holds the walk, and there's no slipping off to practice in the middle" {
@@ -45,9 +65,26 @@ test "a pause holds the walk, and there's no slipping off to practice in the mid
   wait(20s)
   expect tab.is_visible("Stop 1 of 10: Curb") and tab.is_visible("Why she says OK")
   expect tab.is_disabled("Practice") and tab.is_disabled("Her mind")
+  expect tab.is_disabled("Your dog, Juniper")
   tab.click("Resume")
   wait(7s)
   expect tab.is_visible("Stop 2 of 10: Open water")
+}
+
+test "a key on graduation day doesn't answer a practice walk that was left waiting" {
+  tab = open_with(schooled_in([]))
+  before = saved_dog(tab)
+  tab.click("Start the walk")
+  wait(2s)
+  for step in ["Graduation", "Hand over the harness", "Skip to the report"] {
+    tab.click(step)
+    tab.press("c")
+    expect saved_dog(tab) == before
+  }
+
+  tab.click("Practice")
+  tab.press("c")
+  expect saved_dog(tab) != before
 }
 
 test "another tab can't change the lessons that she set off with, until she walks again" {

@@ -1,5 +1,5 @@
 import test_tabs { css, wait }
-import ./playing { open_with, saved_dog }
+import ./playing { expect_reasons, open_with, saved_dog }
 import ./rules/schooling { branch, curb, lake, puddle, schooled_in, with_ducks }
 
 with test_tabs
@@ -40,6 +40,22 @@ test "the chart follows the partner and the ducks" {
   expect tab.texts(missed) == ["160", "170", "180", "190"]
   tab.click("Ducks")
   expect tab.count(balked) == 5
+}
+
+test "the reasons are for the very scene that's chosen, with its partner and its ducks" {
+  memory = schooled_in([branch(170, :pip), branch(170, :theo), with_ducks(branch(200, :theo))])
+  tab = open_with(memory)
+  before = saved_dog(tab)
+  for step in ["Her mind", "Branch, 170 cm up, guiding Pip (155 cm). Safe go-ahead"] {
+    tab.click(step)
+  }
+
+  expect_reasons(tab, decide(memory, branch(170, :pip)))
+  tab.click("With Theo, 190 cm")
+  expect_reasons(tab, decide(memory, branch(170, :theo)))
+  tab.click("Ducks")
+  expect_reasons(tab, decide(memory, with_ducks(branch(170, :theo))))
+  expect saved_dog(tab) == before
 }
 
 test "inspecting her teaches her nothing, even with a walk waiting for its answer" {

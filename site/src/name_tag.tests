@@ -21,6 +21,18 @@ test "she can be renamed, though not to nothing, and keeps her lessons" {
   expect tab.value("Coat") == "black"
 }
 
+test "saving just a name, just a coat or no change at all leaves her lessons alone" {
+  known = schooled_in([lake(80)])
+  tab = open_with(known)
+  for (name, coat) in [("Juniper", "Black"), ("Nope", "Black"), ("Nope", "Black")] {
+    tab.click(css(".name-tag"))
+    tab.type("Name", name)
+    tab.type("Coat", coat)
+    tab.click("Save")
+    expect saved_lessons(tab) == known.lessons
+  }
+}
+
 test "starting over asks first, and then takes the old report with it" {
   tab = open_with(schooled_in([lake(80)]))
   before = saved_dog(tab)

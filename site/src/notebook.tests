@@ -17,6 +17,19 @@ test "a forgotten lesson stops counting, and the last one can't be forgotten" {
   expect tab.is_disabled("Forget Clear path, dry and level")
 }
 
+test "a lesson about a refusal is listed with what it tells her to say" {
+  var memory = schooled_in([])
+  memory.teach(Lesson { scene: lake(80), choice: :refuse, feedback: :praise })
+  memory.teach(Lesson { scene: puddle(8), choice: :refuse, feedback: :correct })
+  tab = open_with(memory)
+  tab.click("Her mind")
+  expect tab.texts(css(".notebook tr:has(.scene)")) == [
+    "Puddle, 8 cm deep Corrected for refusing OK",
+    "Open water, 80 cm deep Praised for refusing No",
+    "Clear path, dry and level Praised for going ahead OK",
+  ]
+}
+
 test "each row's button erases that lesson from her save, and no other" {
   known = schooled_in([lake(80), puddle(8), curb(10)])
   [low_curb, _, deep_water, clear_path] = known.lessons else panic("she has four lessons")

@@ -1,9 +1,11 @@
 // Steps that the page tests share.
 import json { Json }
-import test_tabs { BrowserTab, open_blank_tab }
+import test_tabs { BrowserTab, css, open_blank_tab }
+import ./rules/decision { Decision }
 import ./rules/memory { Lesson, Memory }
 import ./rules/scene { Scene }
 import ./rules/schooling { branch, curb, lake, puddle }
+import ./words
 
 // With these lessons, her one mistake on graduation day is to refuse the bunting.
 pub const nearly_ready: List<Scene> = [lake(40), puddle(8), curb(10), curb(40), branch(170, :theo)]
@@ -30,4 +32,23 @@ Save is Json
 pub fn saved_lessons(tab: BrowserTab) -> List<Lesson> {
   save = json.try_decode<Save>(saved_dog(tab)) else panic("the save can't be read")
   save.memory.lessons
+}
+
+// The rules are proved, so a page test can ask them what the page ought to show.
+pub fn expect_reasons(tab: BrowserTab, made: Decision) {
+  expect tab.texts(css("#reasons h2"))
+    == [if made.choice() == :go { "Why she says OK" } else { "Why she says no" }]
+  expect tab.texts(css(".reason")) == made.reasons.map(reason => {
+    (lesson, percent) = (reason.lesson, made.percent(reason.pull))
+    share = if percent == 0 { "<1%" } else { "{percent}%" }
+    scene = "{words.scene_name(lesson.scene)} {words.particulars(lesson.scene)}"
+    "{scene} {words.story_of(lesson)} {words.choice_label(lesson.moral())} {share}"
+  })
+}
+
+pub fn expect_tally(tab: BrowserTab, decisions: [Decision]) {
+  missed = decisions.count(made => made.scene.is_hazard() and made.choice() == :go)
+  needless = decisions.count(made => not made.scene.is_hazard() and made.choice() == :refuse)
+  expect tab.texts(css(".tally dd"))
+    == ["{decisions.size - missed - needless}", "{missed}", "{needless}"]
 }

@@ -1,7 +1,10 @@
 import test_tabs { BrowserTab, css, wait }
-import ./playing { open_with, saved_dog, saved_lessons }
+import ./playing { expect_reasons, expect_tally, open_with, saved_dog, saved_lessons }
+import ./rules/decision { Decision, decide }
 import ./rules/memory { Choice, Memory }
-import ./rules/schooling { curb, lake, schooled_in }
+import ./rules/quirks { practice_scenes }
+import ./rules/report { outcome_of }
+import ./rules/schooling { branch, curb, lake, puddle, schooled_in, with_ducks }
 
 with test_tabs
 
@@ -132,6 +135,61 @@ test "the report counts the walk, and explains each choice as it was made" {
   }
 
   expect tab.texts(css(".tally dd")) == ["4", "0", "0"] and not tab.is_visible("Why she says no")
+}
+
+fn lay_out_for_theo(tab: BrowserTab, scenes: [Scene]) {
+  for _ in 0..4 { tab.click("Remove") }
+  tab.click("With Theo, 190 cm")
+  for scene in scenes {
+    tab.click("Add {scene.kind.label.lower_ascii()}")
+    tab.type("Size", "{scene.size}")
+    if scene.has_ducks { tab.click("Ducks") }
+  }
+}
+
+// The first lake is praised by mistake, and put right when it comes up again.
+test "on a full walk, the page and her save agree with the rules at every stop" {
+  set_time_limit(120s)
+  stops = [
+    (lake(40), Reply.praise),
+    (branch(170, :theo), Reply.correct),
+    (with_ducks(puddle(5)), Reply.silence),
+    (lake(40), Reply.correct),
+    (branch(220, :theo), Reply.correct),
+    (with_ducks(curb(60)), Reply.praise),
+    (branch(160, :theo), Reply.praise),
+    (puddle(14), Reply.correct),
+  ]
+  scenes = stops.map(stop => Scene { ..stop.0, partner: :theo })
+  var memory = schooled_in(each([], practice_scenes().filter(scene => scene.partner == :pip)))
+  var decisions = List<Decision>()
+  tab = open_with(memory)
+  lay_out_for_theo(tab, scenes)
+  tab.click("Start the walk")
+  wait(2s)
+  for position, (_, reply) in stops {
+    made = decide(memory, scenes[position])
+    decisions.push(made)
+    expect tab.name_of(css(".stage canvas")) == words.describe(made.scene)
+    expect tab.texts(css(".commentary .tag")) == [outcome_of(made).label]
+    expect_reasons(tab, made)
+    tab.click(reply.label)
+    if reply.feedback is some(feedback) {
+      memory.teach(Lesson { scene: made.scene, choice: made.choice(), feedback })
+    }
+
+    // What she has just learned doesn't rewrite why she chose.
+    expect_reasons(tab, made)
+    wait(5s)
+    expect saved_lessons(tab) == memory.lessons
+  }
+
+  expect_tally(tab, decisions)
+  for position, made in decisions {
+    tab.click("Stop {position + 1}: {words.scene_name(made.scene)}. {outcome_of(made).label}")
+    expect_reasons(tab, made)
+    expect saved_lessons(tab) == memory.lessons
+  }
 }
 
 test "a double click on the start doesn't end the walk" {

@@ -54,6 +54,13 @@ test "she sits when she refuses, and the trainer blocks the path only when she d
   expect (color_at(tab, -160.0, 15.0) == yellow_fur) == knows_better
 }
 
+test "in her mind, she sits at a scene that she'd refuse" {
+  knows_better = each(false, true)
+  tab = open_with(if knows_better { schooled_in([lake(80)]) } else { schooled_in([]) })
+  tab.click("Her mind")
+  expect (color_at(tab, -160.0, 15.0) == yellow_fur) == knows_better
+}
+
 test "after a missed hazard, her partner goes round behind the lake" {
   tab = open_with(schooled_in([]))
   tab.set_reduced_motion(true)
