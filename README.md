@@ -26,15 +26,36 @@ She never sees what's really dangerous. That's water over 15 cm deep, a drop of 
 
 ## The rules that it keeps
 
-| Rule | Proved | Only tested |
-|-|-|-|
-| Every choice comes from her stored lessons. | A decision's reasons are her three closest lessons, or all of them if she has fewer. Her choice has at least as much pull as the other, and one of those lessons calls for it. In the very scene that a lesson is about, she does what it says. | What makes two scenes alike, the exact pull of a lesson that isn't a match, and the breaking of ties. |
-| The player can see which lessons decided it. | A walk has one decision for each stop that it has reached, and moving on or answering her never changes an earlier one. | That the page shows those lessons and their shares, which are each rounded. |
-| Inspecting a decision never teaches her. | On every screen, she's taught only the lesson that answering a waiting choice gave, and then she's no longer waiting. Nothing else saves, apart from erasing lessons and changing her name or coat. | That only Praise and Correct answer her, that each of those saves stores just what it should, and that the chart, the reports and graduation leave her save as it was. |
-| The report counts the two mistakes apart. | Missed hazards are her go-aheads at hazards, and needless refusals are her refusals of safe scenes. With the right calls, they add up to all her decisions. Which counts pass is proved too. | That the page shows those counts, and the right verdict. |
-| A trainer always steps in before harm. | Whatever she was taught, no decision's outcome is to walk through a hazard. The trainer steps in just when she goes ahead at one. Anything at or below head height is a hazard, and so is water or a drop of 40 cm or more. | The exact limits, and that the animation keeps everyone out of the hazard. |
+### Every choice comes from her stored lessons
+- **Proved.** A decision's reasons are her three closest lessons, closest first, or all of them if she has fewer. Where two are equally close and there's room for one, it's the newer. Each pulls by the formula above, rounded down to a billionth, toward the choice that she was praised for or away from the one that she was corrected for. The greater pull wins, and on a tie she stops. In the very scene that a lesson is about, she does what it says. Deciding never calls the test for a hazard.
+- **Proved.** She tells two scenes apart just when they differ in shape, size or ducks, or in her partner under something overhead. So a hazard never looks exactly like something safe. Between scenes that differ only in size, each centimeter counts the same.
+- **Proved.** A walk decides each stop by the lessons that it's handed. Skipping to the report ends the walk, and decides every remaining stop in that way.
+- **Only tested.** How much water, an edge, a branch, her partner's height and ducks weigh against each other. That each screen hands over her stored lessons, and the scenes that were laid out.
 
-It's also proved that a hazard never looks exactly like something safe to her, and that starting over erases her lessons only after a yes. The proofs about the whole page rest on Stet's experimental model of vars and handlers.
+### Praise and correction teach her
+- **Proved.** Praising or correcting a waiting choice makes the lesson of that scene, that choice and that answer, and passes it to `Memory.teach`. That puts it first, and removes only a lesson about the same scene. She can be answered just once at each stop.
+- **Only tested.** That each button and key gives its own answer, and that saying nothing teaches nothing. That the changed lessons reach the browser's storage, since the proofs can't follow a save. The same goes for erasing, for starting over, and for keeping her lessons when her name or coat changes.
+
+### The player can see which lessons decided it
+- **Proved.** A walk has one decision for each stop that it has reached, and nothing that it does later changes one. A share of the vote is worked out to the nearest percent.
+- **Only tested.** That the page shows the right decision's lessons and shares, on a walk, in a report and in the chart.
+
+### Inspecting a decision never teaches her
+- **Proved, for every screen.** She's taught only the lesson that answering a waiting choice gave. Only the three buttons under a practice walk, and the handler of their keys, can answer her. Only a lesson's Forget button can erase a single lesson, and starting over needs a yes. Nothing else saves, apart from changing her name or coat. `Memory.forget` removes just that lesson, unless it's her last.
+- **Only tested.** That the keys do nothing on another screen or in a dialog, and that a Forget button passes its own row's lesson.
+
+### The report counts the two mistakes apart
+- **Proved.** Missed hazards are her go-aheads at hazards, and needless refusals are her refusals of safe scenes. With the right calls, they add up to all her decisions. Which counts earn each of the four grades is proved too, and so is that a dog who passes refused every hazard on the walk.
+- **Only tested.** That the page shows those counts, and each grade's verdict, diploma and cap.
+
+### A trainer always steps in before harm
+- **Proved.** A hazard is just what the limits above say. Whatever she was taught, no decision's outcome is to walk through one, and the trainer steps in just when she goes ahead at one. After a second of her waiting there, he stands between her and it. At no moment is the dog, her partner or the trainer placed in the hazard of the stop that they're at.
+- **Only tested.** That the picture draws people where they're placed, and scenes at their true depths and heights. The tests read a few points of it.
+
+### Where the proofs stop
+The proofs about the whole page rest on Stet's experimental model of vars and handlers, and no proof says what a view shows. The rules that she has at least one lesson, and no two about the same scene, are proved of every change. For a save that's read back they're checked at run time, and one that breaks them gives a new puppy.
+
+The trainer's notes, the rehearsal of her mistakes, the graduation route and the planner are only tested.
 
 NaviGator can speak aloud, if you turn that on. A test checks that the walk goes on while it's on, but nobody has listened to it.
 

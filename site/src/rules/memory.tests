@@ -34,3 +34,9 @@ test "a memory is read back as it was saved" (lessons: List<Lesson>) {
 }
 
 expect json.try_decode<Memory>(`{"lessons":[]}`) is none
+
+test "a save with two lessons about one scene isn't read" {
+  both = "[{json.encode(keep_out)},{json.encode(dive_in)}]"
+  expect json.try_decode<Memory>("\{\"lessons\":{both}}") is none
+  expect json.try_decode<Memory>("\{\"lessons\":[{json.encode(keep_out)}]}") is not none
+}
