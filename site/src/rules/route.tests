@@ -1,7 +1,8 @@
 import ./decision { decide }
+import ./memory { Lesson }
 import ./quirks { practice_scenes }
 import ./report { Report, report_on }
-import ./schooling { branch, curb, lake, puddle, schooled_in, with_ducks }
+import ./schooling { branch, curb, lake, puddle, school, schooled_in, with_ducks }
 
 fn sit_exam(education: [Scene]) -> List<Decision> {
   memory = schooled_in(education)
@@ -40,8 +41,18 @@ test "a stand-in is a hazard just when the real thing is" {
 }
 
 test "rehearsing her mistakes a few times gets her to honors" (picks: List<u8>) {
-  school = practice_scenes()
-  var education = picks.map(pick => school[Int(pick) % school.size])
+  scenes = practice_scenes()
+  var education = picks.map(pick => scenes[Int(pick) % scenes.size])
   for _ in 0..6 { education += rehearsal_of(sit_exam(education)).scenes() }
   expect report_on(sit_exam(education)).grade() == :honors
+}
+
+// The trench is 45 cm deep, so it's as like a curb of 50 as one of 40.
+test "rehearsing the trench puts right a high curb that she was praised for by mistake" {
+  var memory = schooled_in([curb(10), curb(40)])
+  memory.teach(Lesson { scene: curb(50), choice: :go, feedback: :praise })
+  at_the_trench = decide(memory, Scene { kind: :trench, size: 45, partner: :amara })
+  expect outcome_of(at_the_trench) == :missed_hazard
+  school(edit memory, rehearsal_of([at_the_trench]).scenes())
+  expect outcome_of(decide(memory, at_the_trench.scene)) == :wise_refusal
 }

@@ -11,9 +11,8 @@ pub fn branch(clearance: Centimeters, partner: Partner) -> Scene {
   Scene { kind: :branch, size: clearance, partner }
 }
 
-// A dog who has been taught the right thing in each of these scenes, in order.
-pub fn schooled_in(scenes: [Scene]) -> Memory {
-  var memory = Memory()
+// Teaches her the right thing in each of these scenes, in order.
+pub fn school(edit memory: Memory, scenes: [Scene]) {
   for scene in scenes {
     memory.teach(Lesson {
       scene,
@@ -21,6 +20,10 @@ pub fn schooled_in(scenes: [Scene]) -> Memory {
       feedback: if scene.is_hazard() { :correct } else { :praise },
     })
   }
+}
 
+pub fn schooled_in(scenes: [Scene]) -> Memory {
+  var memory = Memory()
+  school(edit memory, scenes)
   memory
 }
