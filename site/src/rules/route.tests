@@ -1,5 +1,5 @@
 import ./decision { decide }
-import ./memory { Lesson }
+import ./memory { Choice, Lesson, Memory }
 import ./quirks { practice_scenes }
 import ./report { Report, report_on }
 import ./schooling { branch, curb, lake, puddle, school, schooled_in, with_ducks }
@@ -55,4 +55,18 @@ test "rehearsing the trench puts right a high curb that she was praised for by m
   expect outcome_of(at_the_trench) == :missed_hazard
   school(edit memory, rehearsal_of([at_the_trench]).scenes())
   expect outcome_of(decide(memory, at_the_trench.scene)) == :wise_refusal
+}
+
+// No dog is harder to put right than one whose every lesson is for the wrong choice.
+test "one rehearsal of a mistake cures it, whatever else she has been taught" {
+  scene = each(route_scenes())
+  wrong: Choice = if scene.is_hazard() { :go } else { :refuse }
+  var memory = Memory()
+  for known in practice_scenes() {
+    memory.teach(Lesson { scene: known, choice: wrong, feedback: :praise })
+  }
+
+  expect decide(memory, scene).choice() == wrong
+  school(edit memory, rehearsal_of([decide(memory, scene)]).scenes())
+  expect decide(memory, scene).choice() != wrong
 }
