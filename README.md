@@ -12,7 +12,7 @@ It's a web page written in Stet, and drawn on a 2D canvas. Stet's pages are expe
 
 - **Practice.** Lay out up to eight stops from puddles, open water, curbs and branches. Set their sizes, add ducks, and pick a short or a tall partner. At each stop she goes ahead or refuses, and you praise her (P), correct her (C) or say nothing (N). She believes you even when you're wrong.
 - **Her mind.** See what she'd do in every practice scene, and why. You can erase a lesson here.
-- **Graduation.** Watch her guide Amara past ten scenes that she has never met. She passes with no missed hazard and at most one needless refusal, and gets honors with neither. Honors can be won with six lessons. She walks by the lessons that she set off with, whatever another tab does meanwhile.
+- **Graduation.** Watch her guide Amara past ten scenes that she has never met. She passes with no missed hazard and at most one needless refusal, and gets honors with neither. Honors can be won with six lessons. "Practice her mistakes" lays out the school's nearest matches for the scenes that she got wrong, as far as they fit. She walks by the lessons that she set off with, whatever another tab does meanwhile.
 
 Her lessons, name and coat are kept in the browser. A layout, a walk or a report lasts only until a reload. Click her name to change it, or to start over.
 

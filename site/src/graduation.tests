@@ -201,7 +201,7 @@ test "her mistakes become the next practice walk" {
   tab.click("Practice her mistakes")
   expect tab.texts(css(".stop")) == [
     "Puddle 5 cm deep", "Branch 180 cm up", "Puddle 11 cm deep", "Curb 40 cm down",
-    "Branch 150 cm up",
+    "Curb 50 cm down", "Branch 150 cm up",
   ]
   expect tab.attribute("With Theo, 190 cm", "aria-pressed") == "true"
 }

@@ -75,22 +75,26 @@ pub fn Leg.remark_on(self, outcome: Outcome) -> Text {
   }
 }
 
-// A practice walk with the school's nearest match for each scene that she got wrong, as far as they
-// fit. Theo stands in for Amara, who is nearly his height.
+// A practice walk with the school's nearest matches for each scene that she got wrong, as far as
+// they fit. Theo stands in for Amara, who is nearly his height.
 pub fn rehearsal_of(decisions: [Decision]) -> Plan {
   var rehearsal = Plan { partner: :theo }
   for decision in decisions {
     if not outcome_of(decision).is_mistake { continue }
-    stop = nearest_stop(decision.scene)
-    rehearsal.add(stop.prop, stop.size, has_ducks: stop.has_ducks)
+    for stop in nearest_stops(decision.scene) {
+      rehearsal.add(stop.prop, stop.size, has_ducks: stop.has_ducks)
+    }
   }
 
   rehearsal.select_first()
   rehearsal
 }
 
-fn nearest_stop(scene: Scene) -> Stop {
+// Stops that are equally near pull equally hard, so a wrong lesson about one could cancel the right
+// one about another. She has to rehearse them all.
+fn nearest_stops(scene: Scene) -> List<Stop> {
   stops = Prop.all.flat_map(prop => prop.sizes()
     .map(size => Stop { id: 0, prop, size, has_ducks: scene.has_ducks }))
-  stops.min_by(stop => difference(stop.scene(:theo), scene)) else panic("the school has no props")
+  least = stops.map(stop => difference(stop.scene(:theo), scene)).min()
+  stops.filter(stop => difference(stop.scene(:theo), scene) == least)
 }

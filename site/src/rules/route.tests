@@ -36,7 +36,8 @@ test "honors can be won at par" {
 
 test "a stand-in is a hazard just when the real thing is" {
   for scene in route_scenes() {
-    expect nearest_stop(scene).scene(:theo).is_hazard() == scene.is_hazard()
+    stand_ins = nearest_stops(scene).map(stop => stop.scene(:theo))
+    expect not stand_ins.is_empty() and stand_ins.all(it => it.is_hazard() == scene.is_hazard())
   }
 }
 
