@@ -10,10 +10,12 @@ import ./words
 // With these lessons, her one mistake on graduation day is to refuse the bunting.
 pub const nearly_ready: List<Scene> = [lake(40), puddle(8), curb(10), curb(40), branch(170, :theo)]
 
+pub fn save_of(lessons: Memory) -> Text { "\{\"memory\":{json.encode(lessons)}}" }
+
 // Opens the page on a dog who already has these lessons. Few frames make for quick waits.
 pub fn open_with(lessons: Memory) -> BrowserTab {
   tab = open_blank_tab()
-  tab.store(:local, "dog", "\{\"memory\":{json.encode(lessons)}}")
+  tab.store(:local, "dog", save_of(lessons))
   tab.visit("/")
   tab.set_frame_rate(2)
   tab

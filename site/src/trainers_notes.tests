@@ -1,6 +1,12 @@
+import random
 import test_tabs { css }
-import ./playing { open_with }
+import ./playing { open_with, save_of }
+import ./rules/decision { decide }
+import ./rules/memory { Lesson, Memory }
+import ./rules/quirks { practice_scenes }
+import ./rules/report { outcome_of }
 import ./rules/schooling { lake, puddle, schooled_in }
+import ./words
 
 with test_tabs
 
@@ -11,4 +17,30 @@ test "a dog who refuses only the shallowest lake is sent to a deeper one" {
   first_note = tab.texts(css(".note"))[0]
   expect first_note.starts_with("She'd walk into a lake.")
   expect first_note.contains("Open water, 40 cm deep")
+}
+
+// A lesson always holds in its own scene, so practicing a scene that she gets wrong always helps.
+test "however she was taught, each note names a practice scene that she gets wrong" {
+  set_time_limit(120s)
+  tab = open_with(Memory())
+  tab.click("Her mind")
+  scenes = practice_scenes()
+  var dice = random.new(1), memory = Memory()
+  for _ in 0..30 {
+    // About one lesson in five is a slip.
+    scene = scenes[dice.below(scenes.size)]
+    is_praised = scene.is_hazard() == (dice.below(5) == 0)
+    memory.teach(Lesson {
+      scene,
+      choice: :go,
+      feedback: if is_praised { :praise } else { :correct },
+    })
+
+    tab.store(:local, "dog", save_of(memory))
+
+    mistakes = scenes.filter(it => outcome_of(decide(memory, it)).is_mistake).map(words.describe)
+    notes = tab.texts(css(".note"))
+    expect notes.is_empty() == mistakes.is_empty()
+    for note in notes { expect mistakes.any(mistake => note.contains(mistake)) }
+  }
 }
