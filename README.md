@@ -11,7 +11,7 @@ It's a web page written in Stet, and drawn on a 2D canvas. Stet's pages are expe
 ## How to play
 
 - **Practice.** Lay out up to eight stops from puddles, open water, curbs and branches. Set their sizes, add ducks, and pick a short or a tall partner. At each stop she goes ahead or refuses, and you praise her (P), correct her (C) or say nothing (N). She believes you even when you're wrong.
-- **Her mind.** See what she'd do in every practice scene, and why. You can erase a lesson here.
+- **Her mind.** See what she'd do in every practice scene, and why. You can erase a lesson here. The trainer's notes list her bad habits, each with a scene to practice.
 - **Graduation.** Watch her guide Amara past ten scenes that she has never met. She passes with no missed hazard and at most one needless refusal, and gets honors with neither. Honors can be won with six lessons. "Practice her mistakes" lays out the school's nearest matches for the scenes that she got wrong, as far as they fit. She walks by the lessons that she set off with, whatever another tab does meanwhile.
 
 Her lessons, name and coat are kept in the browser. A layout, a walk or a report lasts only until a reload. Click her name to change it, or to start over.
@@ -55,7 +55,7 @@ She never sees what's really dangerous. That's water over 15 cm deep, a drop of 
 ### Where the proofs stop
 The proofs about the whole page rest on Stet's experimental model of vars and handlers, and no proof says what a view shows. The rules that she has at least one lesson, and no two about the same scene, are proved of every change. For a save that's read back they're checked at run time, and one that breaks them gives a new puppy.
 
-The trainer's notes, the rehearsal of her mistakes, the graduation route and the planner are only tested.
+It's proved that each of the trainer's notes has a scene that she gets wrong, and that he has none just when she gets every practice scene right. Which habit he blames is only tested, and so are the rehearsal of her mistakes, the graduation route and the planner.
 
 NaviGator can speak aloud, if you turn that on. A test checks that the walk goes on while it's on, but nobody has listened to it.
 

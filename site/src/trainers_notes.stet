@@ -1,16 +1,21 @@
 // What the trainer would work on next.
 import ./kennel
-import ./rules/quirks { quirks_of }
+import ./rules/quirks { notes_on }
+import ./words
 
 const most_notes = 3
 
 pub view TrainersNotes() {
-  live found = quirks_of(kennel.learned)
+  live found = notes_on(kennel.learned)
 
   <section class="panel">
     <h2>"The trainer's notes"</h2>
-    for quirk in @found[..min(@found.size, most_notes)] {
-      <p class="note"><strong>{quirk.symptom}</strong><br/>{quirk.cure}</p>
+    for note in @found[..min(@found.size, most_notes)] {
+      <p class="note">
+        <strong>{note.quirk.symptom}</strong><br/>
+        {note.quirk.cure}<br/>
+        <small class="muted">"Try this: {words.describe(note.scene)}"</small>
+      </p>
     }
     if @found.is_empty() {
       <p>"She gets everything right that the school can set up. On to graduation!"</p>

@@ -7,14 +7,14 @@ import ./scene { Scene }
 
 // The dangerous ones are first.
 pub table Quirk     | symptom: Str                     | cure: Str {
-  swims             | "She'd walk into a lake."        | "Show her open water that's only just too deep."
+  swims             | "She'd walk into a lake."        | "Show her open water that's too deep to wade."
   leaps             | "She'd step off a ledge."        | "Make a curb too high, and walk her up to it."
-  never_looks_up    | "She doesn't look up."           | "Hang a branch at the height of Pip's head."
+  never_looks_up    | "She doesn't look up."           | "Hang a branch that's too low for Pip."
   forgets_height    | "She forgets that Theo is tall." | "Give him the low branches too, even those that Pip clears."
   minds_ducks       | "She thinks the ducks matter."   | "Put ducks on something safe, and on a hazard."
   balks_at_puddles  | "She balks at puddles."          | "Teach her that shallow water is fine."
   balks_at_curbs    | "She won't step off a curb."     | "Teach her that a low one is fine."
-  balks_at_branches | "She distrusts trees."           | "Try a branch that just clears her partner's head."
+  balks_at_branches | "She distrusts trees."           | "Teach her that one with room under it is fine."
   on_strike         | "She refuses a clear path."      | "Remind her that forward means forward."
 }
 
@@ -32,9 +32,18 @@ pub fn practice_scenes() -> List<Scene> {
   scenes
 }
 
-pub fn quirks_of(memory: Memory) -> List<Quirk> {
-  found = practice_scenes().filter_map(scene => quirk_in(memory, scene))
-  Quirk.all.filter(quirk => found.has(quirk))
+// She may have had a quirk's usual cure already, so a note also has a scene that she still gets
+// wrong.
+pub data Note { key quirk: Quirk, scene: Scene }
+
+// There's one for each quirk that she has.
+pub fn notes_on(memory: Memory) -> List<Note> {
+  claim every note in result { gets_wrong(memory, note.scene) }
+  claim result.is_empty() == every scene in practice_scenes() { not gets_wrong(memory, scene) }
+
+  found = practice_scenes()
+    .filter_map(scene => quirk_in(memory, scene).map(quirk => Note { quirk, scene }))
+  Quirk.all.filter_map(quirk => found.first_where(note => note.quirk == quirk))
 }
 
 fn gets_wrong(memory: Memory, scene: Scene) -> Bool { outcome_of(decide(memory, scene)).is_mistake }

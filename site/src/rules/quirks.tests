@@ -1,5 +1,7 @@
 import ./schooling { branch, curb, lake, puddle, schooled_in, with_ducks }
 
+fn quirks_of(memory: Memory) -> List<Quirk> { notes_on(memory).map(note => note.quirk) }
+
 test "a puppy has every dangerous habit, and no timid one" {
   expect quirks_of(Memory()) == [Quirk.swims, :leaps, :never_looks_up, :forgets_height]
 }
