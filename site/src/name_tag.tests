@@ -1,4 +1,4 @@
-import test_tabs { css }
+import test_tabs { css, open_tab }
 import ./playing { open_with, saved_dog, saved_lessons }
 import ./rules/memory { puppy_school }
 import ./rules/schooling { lake, schooled_in }
@@ -31,6 +31,16 @@ test "saving just a name, just a coat or no change at all leaves her lessons alo
     tab.click("Save")
     expect saved_lessons(tab) == known.lessons
   }
+}
+
+test "changing her coat doesn't undo a name that another tab has just given her" {
+  (tab, other) = (open_with(schooled_in([])), open_tab("/"))
+  for either in [tab, other] { either.click("Your dog, Juniper") }
+  other.type("Name", "Nope")
+  other.click("Save")
+  tab.type("Coat", "Black")
+  tab.click("Save")
+  expect tab.texts(css(".name-tag")) == ["Nope 1 lesson"]
 }
 
 test "starting over asks first, and then takes the old report with it" {
