@@ -1,4 +1,4 @@
-import test_tabs { css, open_tab }
+import test_tabs { BrowserTab, css, open_tab }
 import ./playing { open_with, saved_dog, saved_lessons }
 import ./rules/memory { puppy_school }
 import ./rules/schooling { lake, schooled_in }
@@ -41,6 +41,32 @@ test "changing her coat doesn't undo a name that another tab has just given her"
   tab.type("Coat", "Black")
   tab.click("Save")
   expect tab.texts(css(".name-tag")) == ["Nope 1 lesson"]
+}
+
+fn fill_in(tab: BrowserTab, name: Str?, coat: Str?) {
+  if name is some(typed) { tab.type("Name", typed) }
+  if coat is some(chosen) { tab.type("Coat", chosen) }
+}
+
+test "her form saves what was changed in it, and keeps all else that another tab has saved" {
+  set_time_limit(120s)
+  (name, coat) = (each(none, some("Bo")), each(none, some("Black")))
+  (tab, other) = (open_with(schooled_in([lake(80)])), open_tab("/"))
+  other.set_frame_rate(2)
+  tab.click("Your dog, Juniper")
+  fill_in(tab, name, coat)
+  for step in ["Her mind", "Forget Open water, 80 cm deep", "Your dog, Juniper"] {
+    other.click(step)
+  }
+
+  fill_in(other, "Nope", "Chocolate")
+  other.click("Save")
+  tab.click("Save")
+
+  other.click(css(".name-tag"))
+  expect other.value("Name") == (name else "Nope")
+  expect other.value("Coat") == (coat else "Chocolate").lower_ascii()
+  expect saved_lessons(other) == [puppy_school]
 }
 
 test "starting over asks first, and then takes the old report with it" {
