@@ -26,8 +26,12 @@ pub view NameTag(is_disabled: Bool, on.start_over) {
 }
 
 view DogForm(on.close, on.start_over) {
-  var name = kennel.name
-  var coat = kennel.coat
+  // A field follows what's saved until it's changed here, since another tab may change it
+  // meanwhile.
+  var typed_name: Text? = none
+  var chosen_coat: Coat? = none
+  live name = @typed_name else kennel.name
+  live coat = @chosen_coat else kennel.coat
   live trimmed: Text = unicode.trim(@name)
 
   fn save() {
@@ -44,10 +48,10 @@ view DogForm(on.close, on.start_over) {
   <dialog.Dialog aria-label="Your dog" on.close={on.close()}>
     <form on.submit={save()}>
       <h2>"Your dog"</h2>
-      <label>"Name" <input maxlength="16" value={edit @name}/></label>
+      <label>"Name" <input maxlength="16" value={@name} on.input={@typed_name = value}/></label>
       <label>
         "Coat"
-        <select value={edit @coat}>
+        <select value={@coat} on.change={@chosen_coat = value}>
           for choice in Coat.all { <option value={choice.name}>{choice.label}</option> }
         </select>
       </label>
