@@ -97,6 +97,14 @@ test "keys count only while she's waiting, and only the first one does" {
   expect tab.is_visible("Juniper says no.")
 }
 
+test "holding P praises the choice in front of her, and not the next one too" {
+  tab = at_the_lake()
+  tab.key_down("p")
+  wait(5s)
+  tab.key_repeat("p")
+  expect saved_lessons(tab).map(lesson => lesson.scene) == [lake(80), Scene { kind: :path }]
+}
+
 test "a lesson outlasts a walk that's cut short, and a reload" {
   tab = at_the_lake()
   tab.click("Correct")
