@@ -105,6 +105,24 @@ test "holding P praises the choice in front of her, and not the next one too" {
   expect saved_lessons(tab).map(lesson => lesson.scene) == [lake(80), Scene { kind: :path }]
 }
 
+test "no key answers her just by being held down" {
+  set_time_limit(120s)
+  reply = each(Reply.all)
+  key = each(Text(reply.keys), "enter", "space")
+  tab = open_with(Memory())
+  before = saved_dog(tab)
+  tab.click("Start the walk")
+  tab.focus(reply.label)
+  tab.key_down(key)
+  wait(2s)
+  tab.key_repeat(key)
+  expect saved_dog(tab) == before and tab.count(css(".reply.given")) == 0
+
+  tab.key_up(key)
+  tab.press(key)
+  expect tab.name_of(css(".reply.given")) == reply.label
+}
+
 test "a lesson outlasts a walk that's cut short, and a reload" {
   tab = at_the_lake()
   tab.click("Correct")
