@@ -49,9 +49,12 @@ live closed_screens: List<Int> = if graduation.is_underway {
   []
 }
 
-// A walk may be waiting behind another screen, where a stray key mustn't answer it.
 fn press(key: KeyEvent) {
+  // A walk may be waiting behind another screen, where a stray key mustn't answer it.
   if @screen != :practice { return }
+
+  // A key that's held down would answer each choice before the player had seen it.
+  if key.repeat { return }
   if @listener.press(key, practice.commands()) is some(reply) { practice.give(reply) }
 }
 
