@@ -39,6 +39,13 @@ test "a go-ahead takes her down the curb, and not round it" {
   expect shot.places(1.5).dog.y == 20.0
 }
 
+test "the trainer goes round a branch that only Pip fits under" {
+  branch = Scene { kind: :branch, size: each(160, 170), partner: :pip }
+  shot = Shot { stops: [branch], beat: :leaving(:safe_go_ahead, none) }
+  expect 0.0 < shot.places(1.5).partner.x < span(branch) and shot.places(1.5).partner.y == 0.0
+  expect 0.0 < shot.places(1.8).trainer.x < span(branch) and shot.places(1.8).trainer.y < -80.0
+}
+
 test "each beat begins where the one before it ended" {
   (scene, outcome) = (Scene { kind: each(Kind.all), size: 20 }, each(Outcome.all))
   waiting = Shot { stops: [scene], beat: :waiting(outcome) }
