@@ -39,7 +39,7 @@ pub fn Party.draw_trainer(self, pen: Pen) {
     spot.x,
     spot.y,
     () => person.draw(pen),
-    scale: spot.scale() * 0.96,
+    scale: spot.scale() * F64(staging.trainer_height) / people.drawn_height,
     is_mirrored: is_facing_them,
   )
 }

@@ -6,6 +6,7 @@ import ../rules/scene { Scene }
 import ../rules/walk { Walk }
 import ./scenery { span }
 
+pub const trainer_height = 173
 pub const stop_spacing = 1150.0
 pub const approach_time = 1800ms
 pub const leaving_time = 3100ms
@@ -72,6 +73,15 @@ pub fn Shot.places(self, seconds: F64) -> Places {
 pub proof fn nobody_is_placed_in_a_hazard(walk: Walk, seconds: F64) {
   require walk.scene().is_hazard(), is_within_a_lifetime(seconds)
   claim shot_of(walk).places(seconds).are_clear_of(walk.scene())
+}
+
+// What's safe for her partner may still be too low for the trainer, and he keeps clear of that too.
+pub proof fn trainer_minds_his_head(walk: Walk, seconds: F64) {
+  require walk.scene().kind.measure == :clearance,
+    walk.scene().size - trainer_height < 5,
+    is_within_a_lifetime(seconds)
+
+  claim shot_of(walk).places(seconds).trainer.is_clear_of(walk.scene())
 }
 
 // If she goes ahead at a hazard, the trainer is between her and it within a second. At any other
