@@ -49,7 +49,7 @@ She never sees what's really dangerous. That's water over 15 cm deep, a drop of 
 - **Only tested.** That the page shows those counts, and each grade's verdict, diploma and cap.
 
 ### A trainer always steps in before harm
-- **Proved.** A hazard is just what the limits above say. Whatever she was taught, no decision's outcome is to walk through one, and the trainer steps in just when she goes ahead at one. After a second of her waiting there, he stands between her and it. At no moment is the dog, her partner or the trainer placed in the hazard of the stop that they're at.
+- **Proved.** A hazard is just what the limits above say. Whatever she was taught, no decision's outcome is to walk through one, and the trainer steps in just when she goes ahead at one. After a second of her waiting there, he stands between her and it. At no moment is the dog, her partner or the trainer placed in the hazard of the stop that they're at. He also goes round anything overhead that's too low for him, though her partner fits under it.
 - **Only tested.** That the picture draws people where they're placed, and scenes at their true depths and heights. The tests read a few points of it.
 
 ### Where the proofs stop

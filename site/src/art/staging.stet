@@ -2,7 +2,7 @@
 import ../rules/decision { Decision }
 import ../rules/memory { Choice, Feedback }
 import ../rules/report { Outcome, outcome_of }
-import ../rules/scene { Scene }
+import ../rules/scene { Scene, least_headroom }
 import ../rules/walk { Walk }
 import ./scenery { span }
 
@@ -143,6 +143,10 @@ fn leave(scene: Scene, outcome: Outcome, seconds: F64) -> Places {
     result.are_clear_of(scene)
   }
 
+  claim if is_within_a_lifetime(seconds) and is_too_low_for_trainer(scene) {
+    result.trainer.is_clear_of(scene)
+  }
+
   start = if outcome.trainer_steps_in { caught_place } else { waiting_place }
   progress = ((seconds - 0.6) / 2.5).clamp(0.0, 1.0)
   var places = in_file(mix(start, stop_spacing + entrance, progress), min(progress * 20.0, 1.0))
@@ -150,8 +154,8 @@ fn leave(scene: Scene, outcome: Outcome, seconds: F64) -> Places {
     places.trainer = Spot { x: blocking_place }
   }
 
-  places.dog.y = footing(scene, outcome, places.dog.x)
-  places.partner.y = footing(scene, outcome, places.partner.x)
+  places.dog.y = footing(scene, outcome.walks_through, places.dog.x)
+  places.partner.y = footing(scene, outcome.walks_through, places.partner.x)
 
   // A trainer who has blocked the path backs onto the side path as the others go by. He's all the
   // way over by the time that he reaches the scene.
@@ -159,10 +163,11 @@ fn leave(scene: Scene, outcome: Outcome, seconds: F64) -> Places {
     (places.dog.x - start) / 190.0 >= 1.0
   }
 
+  follows_through = outcome.walks_through and not is_too_low_for_trainer(scene)
   places.trainer.y =
-    footing(scene, outcome, places.trainer.x) * ease((places.dog.x - start) / 190.0)
+    footing(scene, follows_through, places.trainer.x) * ease((places.dog.x - start) / 190.0)
   prove if is_within_a_lifetime(seconds)
-      and not outcome.walks_through
+      and not follows_through
       and -10.0 <= places.trainer.x <= span(scene) + 10.0 {
     places.trainer.y < -80.0
   }
@@ -170,12 +175,14 @@ fn leave(scene: Scene, outcome: Outcome, seconds: F64) -> Places {
   places
 }
 
-fn footing(scene: Scene, outcome: Outcome, x: F64) -> F64 {
-  claim if not outcome.walks_through and -10.0 <= x <= span(scene) + 10.0 {
-    -100.0 < result < -80.5
-  }
+fn is_too_low_for_trainer(scene: Scene) -> Bool {
+  scene.kind.measure == :clearance and scene.size < trainer_height + least_headroom
+}
 
-  if not outcome.walks_through { return side_path(scene, x) }
+fn footing(scene: Scene, walks_through: Bool, x: F64) -> F64 {
+  claim if not walks_through and -10.0 <= x <= span(scene) + 10.0 { -100.0 < result < -80.5 }
+
+  if not walks_through { return side_path(scene, x) }
   if scene.kind.measure != :drop { return 0.0 }
   F64(scene.size) * ease((x - 10.0) / 40.0) * ease((span(scene) + 10.0 - x) / 40.0)
 }
