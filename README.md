@@ -42,7 +42,7 @@ She never sees what's really dangerous. That's water over 15 cm deep, a drop of 
 
 ### Inspecting a decision never teaches her
 - **Proved, for every screen.** She's taught only the lesson that answering a waiting choice gave. Only the three buttons under a practice walk, and the handler of their keys, can answer her. Only a lesson's Forget button can erase a single lesson, and starting over needs a yes. Nothing else saves, apart from changing her name or coat. `Memory.forget` removes just that lesson, unless it's her last.
-- **Only tested.** That the keys do nothing on another screen, in a dialog or by being held down, and that a Forget button passes its own row's lesson.
+- **Only tested.** That those buttons act only when they're pressed, and not when they're pointed at or focused. That the keys do nothing on another screen, in a dialog or by being held down, and that a Forget button passes its own row's lesson.
 
 ### The report counts the two mistakes apart
 - **Proved.** Missed hazards are her go-aheads at hazards, and needless refusals are her refusals of safe scenes. With the right calls, they add up to all her decisions. Which counts earn each of the four grades is proved too, and so is that a dog who passes refused every hazard on the walk.

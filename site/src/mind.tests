@@ -72,3 +72,24 @@ test "inspecting her teaches her nothing, even with a walk waiting for its answe
   tab.press("c")
   expect saved_dog(tab) != before
 }
+
+// The compiler checks that only these buttons can teach or erase, but not that it takes a press.
+test "pointing at a button that changes her, or moving the focus to it, changes nothing" {
+  tab = open_with(schooled_in([lake(80)]))
+  before = saved_dog(tab)
+  tab.click("Start the walk")
+  wait(2s)
+  for (screen, button) in [
+    ("Practice", "Praise"),
+    ("Practice", "Correct"),
+    ("Practice", "Say nothing"),
+    ("Her mind", "Forget Open water, 80 cm deep"),
+  ] {
+    tab.click(screen)
+    tab.hover(button)
+    tab.focus(button)
+    tab.right_click(button)
+    tab.press("tab")
+    expect saved_dog(tab) == before and tab.count(css(".reply.given")) == 0
+  }
+}

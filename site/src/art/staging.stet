@@ -94,7 +94,7 @@ pub proof fn trainer_blocks_the_way(walk: Walk, made: Decision, seconds: F64) {
 
   spec places = shot_of(walk).places(seconds)
   claim if made.scene.is_hazard() and made.choice() == :go {
-    places.partner.x < places.dog.x < places.trainer.x < 0.0
+    places.partner.x < places.dog.x < places.trainer.x < 0.0 and places.trainer.y == places.dog.y
   } else {
     places.trainer.x < places.dog.x
   }
