@@ -8,6 +8,15 @@ It's a web page written in Stet, and drawn on a 2D canvas. Stet's pages are expe
     stet test           # needs Chromium too
     stet prove
 
+## Questions for the owner
+
+The spec doesn't settle these.
+
+- **Should an erased lesson be recoverable?** Forget erases it at one press, with no undo. It can be taught again on a walk.
+- **Should a layout, a walk or a report be kept?** A reload loses all three. Without asking, "Surprise her" replaces the layout, and "Practice her mistakes" also ends any practice walk and drops the graduation report. Starting over drops all three, though it asks only about her lessons.
+- **Should the player be told when a save can't be read?** They get a new puppy with no warning. The old text stays in the browser as "dog.unread", which the page never offers back.
+- **Should a dog who gets every practice scene right always graduate?** The trainer says "On to graduation!", but about 1 in 170 such dogs, taught at random, still makes a mistake there, such as missing the shop sign. One rehearsal puts that right.
+
 ## How to play
 
 - **Practice.** Lay out up to eight stops from puddles, open water, curbs and branches. Set their sizes, add ducks, and pick a short or a tall partner. At each stop she goes ahead or refuses, and you praise her (P), correct her (C) or say nothing (N). She believes you even when you're wrong.
