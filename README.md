@@ -15,13 +15,13 @@ The spec doesn't settle these.
 - **Should an erased lesson be recoverable?** Forget erases it at one press, with no undo. It can be taught again on a walk.
 - **Should a layout, a walk or a report be kept?** A reload loses all three. Without asking, "Surprise her" replaces the layout, and "Practice her mistakes" also ends any practice walk and drops the graduation report. Starting over drops all three, though it asks only about her lessons.
 - **Should the player be told when a save can't be read?** They get a new puppy with no warning. The old text stays in the browser as "dog.unread", which the page never offers back.
-- **Should a dog who gets every practice scene right always graduate?** The trainer says "On to graduation!", but about 1 in 170 such dogs, taught at random, still makes a mistake there, such as missing the shop sign. One rehearsal puts that right.
+- **Should a dog who gets every practice scene right always graduate?** The trainer says "On to graduation!", but a few such dogs (6 of 1,000 that were taught at random) still make a mistake there, such as missing the shop sign. Rehearsing it puts that right.
 
 ## How to play
 
 - **Practice.** Lay out up to eight stops from puddles, open water, curbs and branches. Set their sizes, add ducks, and pick a short or a tall partner. At each stop she goes ahead or refuses, and you praise her (P), correct her (C) or say nothing (N). She believes you even when you're wrong.
 - **Her mind.** See what she'd do in every practice scene, and why. You can erase a lesson here. The trainer's notes list her bad habits, each with a scene to practice.
-- **Graduation.** Watch her guide Amara past ten scenes that she has never met. She passes with no missed hazard and at most one needless refusal, and gets honors with neither. Honors can be won with six lessons. "Practice her mistakes" lays out the school's nearest matches for the scenes that she got wrong, as far as they fit. She walks by the lessons that she set off with, whatever another tab does meanwhile.
+- **Graduation.** Watch her guide Amara past ten scenes that she has never met. She passes with no missed hazard and at most one needless refusal, and gets honors with neither. Honors can be won with six lessons. She walks by the lessons that she set off with, whatever another tab does meanwhile. "Practice her mistakes" lays out the school's nearest matches for the scenes that she got wrong, as far as they fit.
 
 Her lessons, name and coat are kept in the browser. A layout, a walk or a report lasts only until a reload. Click her name to change it, or to start over.
 
@@ -64,7 +64,7 @@ She never sees what's really dangerous. That's water over 15 cm deep, a drop of 
 ### Where the proofs stop
 The proofs about the whole page rest on Stet's experimental model of vars and handlers, and no proof says what a view shows. The rules that she has at least one lesson, and no two about the same scene, are proved of every change. For a save that's read back they're checked at run time, and one that breaks them gives a new puppy.
 
-It's proved that each of the trainer's notes has a scene that she gets wrong, and that he has none just when she gets every practice scene right. Which habit he blames is only tested, and so are the rehearsal of her mistakes, the graduation route and the planner.
+It's proved that each of the trainer's notes has a scene that she gets wrong, and that he has none just when she gets every practice scene right. Which habit he blames is only tested, and so are the list of practice scenes, the rehearsal of her mistakes, the graduation route and the planner.
 
 NaviGator can speak aloud, if you turn that on. A test checks that the walk goes on while it's on, but nobody has listened to it.
 

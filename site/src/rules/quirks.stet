@@ -46,7 +46,11 @@ pub fn notes_on(memory: Memory) -> List<Note> {
   Quirk.all.filter_map(quirk => found.first_where(note => note.quirk == quirk))
 }
 
-fn gets_wrong(memory: Memory, scene: Scene) -> Bool { outcome_of(decide(memory, scene)).is_mistake }
+fn gets_wrong(memory: Memory, scene: Scene) -> Bool {
+  claim result == (scene.is_hazard() == (decide(memory, scene).choice() == :go))
+
+  outcome_of(decide(memory, scene)).is_mistake
+}
 
 fn quirk_in(memory: Memory, scene: Scene) -> Quirk? {
   if not gets_wrong(memory, scene) { return none }
