@@ -8,22 +8,19 @@ It's a web page written in Stet, and drawn on a 2D canvas. Stet's pages are expe
     stet test           # needs Chromium too
     stet prove
 
-## Questions for the owner
-
-The spec doesn't settle these.
-
-- **Should an erased lesson be recoverable?** Forget erases it at one press, with no undo. It can be taught again on a walk.
-- **Should a layout, a walk or a report be kept?** A reload loses all three. Without asking, "Surprise her" replaces the layout, and "Practice her mistakes" also ends any practice walk and drops the graduation report. Starting over drops all three, though it asks only about her lessons.
-- **Should the player be told when a save can't be read?** They get a new puppy with no warning. The old text stays in the browser as "dog.unread", which the page never offers back.
-- **Should a dog who gets every practice scene right always graduate?** The trainer says "On to graduation!", but a few such dogs (6 of 1,000 that were taught at random) still make a mistake there, such as missing the shop sign. Rehearsing it puts that right.
-
 ## How to play
 
 - **Practice.** Lay out up to eight stops from puddles, open water, curbs and branches. Set their sizes, add ducks, and pick a short or a tall partner. At each stop she goes ahead or refuses, and you praise her (P), correct her (C) or say nothing (N). She believes you even when you're wrong.
 - **Her mind.** See what she'd do in every practice scene, and why. You can erase a lesson here. The trainer's notes list her bad habits, each with a scene to practice.
-- **Graduation.** Watch her guide Amara past ten scenes that she has never met. She passes with no missed hazard and at most one needless refusal, and gets honors with neither. Honors can be won with six lessons. She walks by the lessons that she set off with, whatever another tab does meanwhile. "Practice her mistakes" lays out the school's nearest matches for the scenes that she got wrong, as far as they fit.
+- **Graduation.** Watch her guide Amara past ten scenes that she has never met. She passes with no missed hazard and at most one needless refusal, and gets honors with neither. Honors can be won with six lessons. A dog who gets every practice scene right may still be surprised here, so the trainer never promises a pass. She walks by the lessons that she set off with, whatever another tab does meanwhile. "Practice her mistakes" lays out the school's nearest matches for the scenes that she got wrong, as far as they fit.
 
-Her lessons, name and coat are kept in the browser. A layout, a walk or a report lasts only until a reload. Click her name to change it, or to start over.
+## What's kept, and what can be lost
+
+Her lessons, name and coat are kept in the browser. Click her name to change it, or to start over.
+
+- **Forget has an undo.** The notebook names the erased lesson's scene, and Undo puts it back in its old place and saves it. Only the latest Forget can be undone, and only once. The offer survives looking around, changing screens, and changing her name or coat. It ends on a reload, on starting over, or when her lessons change in any other way, in this tab or another.
+- **A save that can't be read is announced.** Every screen says "Your saved dog couldn't be read, so this is a new puppy." until the new puppy has been saved. The old text is then set aside as "dog.unread", which the page never offers back.
+- **A layout, a walk or a report lasts only until a reload.** Without asking, "Surprise her" replaces the layout, and "Practice her mistakes" also ends any practice walk and drops the graduation report. Start over takes all three along with her lessons, and its question says so.
 
 ## How she thinks
 
