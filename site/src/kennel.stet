@@ -22,7 +22,7 @@ pub fn teach(lesson: Lesson) {
 pub fn forget(lesson: Lesson) {
   claim Memory.forget(_, lesson) called
 
-  @saved.change(pupil => pupil.memory.forget(lesson))
+  _ = @saved.change(pupil => pupil.memory.forget(lesson))
 }
 
 pub fn forget_everything() { @saved.change(pupil => pupil.memory = Memory()) }

@@ -46,7 +46,7 @@ test "of two lessons that are equally close, the newer comes first" {
 
 test "she stops when the vote is tied" {
   var memory = schooled_in([curb(20), curb(40)])
-  memory.forget(Memory().lessons[0])
+  _ = memory.forget(Memory().lessons[0])
   decision = decide(memory, curb(30))
   expect decision.pull_toward(:go) == decision.pull_toward(:refuse)
   expect decision.choice() == :refuse

@@ -54,8 +54,13 @@ pub fn Memory.teach(edit self, lesson: Lesson) {
   @lessons = [lesson] + @lessons.filter(known => difference(lesson.scene, known.scene) > 0)
 }
 
-// She keeps her last lesson, whatever it is.
-pub fn Memory.forget(edit self, lesson: Lesson) {
+// One lesson's removal, with all that she knew on either side of it. Only `forget` makes one.
+pub type Erasure { pub readonly lesson: Lesson, before: Memory, after: Memory }
+  claim @before.lessons.has(@lesson)
+  claim @after.lessons == @before.lessons.filter(known => known != @lesson)
+
+// She keeps her last lesson, whatever it is. Returns none if nothing was erased.
+pub fn Memory.forget(edit self, lesson: Lesson) -> Erasure? {
   claim every known in old @lessons { known == lesson or @lessons.has(known) }
   claim every known in @lessons { (old @lessons).has(known) }
   claim if old @lessons.size > 1 { not @lessons.has(lesson) }
@@ -63,6 +68,25 @@ pub fn Memory.forget(edit self, lesson: Lesson) {
   // The rest keep their order, which settles ties.
   claim if old @lessons.size > 1 { @lessons == (old @lessons).filter(known => known != lesson) }
 
+  claim (result is none) == (self == old self)
+  claim if result is some(erasure) { erasure == Erasure { lesson, before: old self, after: self } }
+
   others = @lessons.filter(known => known != lesson)
-  if not others.is_empty() { @lessons = others }
+  if others.is_empty() or not @lessons.has(lesson) { return none }
+  before = self
+  @lessons = others
+  Erasure { lesson, before, after: self }
+}
+
+// An erasure can be undone only while her lessons are just as it left them.
+pub fn Memory.can_undo(self, erasure: Erasure) -> Bool { self == erasure.after }
+
+pub fn Memory.undo(edit self, erasure: Erasure) {
+  claim @lessons == if old self == erasure.after { erasure.before.lessons } else { old @lessons }
+
+  // Whatever has happened since, no lesson is lost, and none but the erased one is gained.
+  claim every known in old @lessons { @lessons.has(known) }
+  claim every known in @lessons { known == erasure.lesson or (old @lessons).has(known) }
+
+  if @can_undo(erasure) { @lessons = erasure.before.lessons }
 }

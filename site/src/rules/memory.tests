@@ -22,9 +22,35 @@ test "the same lake with ducks on it is another lesson" {
 test "any lesson but the last can be forgotten" {
   var memory = Memory()
   memory.teach(keep_out)
-  memory.forget(puppy_school)
-  memory.forget(keep_out)
+  expect memory.forget(puppy_school) is not none
+  expect memory.forget(keep_out) is none
   expect memory.lessons == [keep_out]
+}
+
+test "a lesson that she hasn't got leaves nothing to undo" {
+  var memory = Memory()
+  memory.teach(keep_out)
+  expect memory.forget(dive_in) is none and memory.lessons == [keep_out, puppy_school]
+}
+
+test "an undo puts any lesson back in its old place" (lessons: List<Lesson>) {
+  var memory = Memory()
+  for lesson in lessons + [keep_out] { memory.teach(lesson) }
+  known = copy memory.lessons
+  for lesson in known {
+    erasure = memory.forget(lesson) else panic("she has another lesson")
+    memory.undo(erasure)
+    expect memory.lessons == known and not memory.can_undo(erasure)
+  }
+}
+
+test "an undo doesn't replace what she has been taught since" {
+  var memory = Memory()
+  memory.teach(dive_in)
+  erasure = memory.forget(dive_in) else panic("she has another lesson")
+  memory.teach(keep_out)
+  memory.undo(erasure)
+  expect memory.lessons == [keep_out, puppy_school]
 }
 
 test "a memory is read back as it was saved" (lessons: List<Lesson>) {
