@@ -24,9 +24,14 @@ claim never uses practice.give except [practice.ReplyButton, press]
 claim never uses Memory.forget except [kennel.forget]
 claim never uses kennel.forget except [notebook.ForgetButton]
 
+// Only the notebook's Undo button brings a lesson back.
+claim never uses Memory.undo except [kennel.undo_forget]
+claim never uses kennel.undo_forget except [notebook.UndoOffer]
+
 claim never uses Storage.set except [
   kennel.teach,
   kennel.forget,
+  kennel.undo_forget,
   kennel.forget_everything,
   kennel.restyle,
 ]

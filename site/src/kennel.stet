@@ -2,7 +2,7 @@
 import json { Json }
 import storage
 import ./art/dog { Coat }
-import ./rules/memory { Lesson, Memory }
+import ./rules/memory { Erasure, Lesson, Memory }
 
 data Pupil { name: Text = "Juniper", coat: Coat = :yellow, memory: Memory = Memory() }
 Pupil is Json
@@ -13,6 +13,17 @@ pub live name = @saved.value.name
 pub live coat = @saved.value.coat
 pub live learned = @saved.value.memory
 
+// The latest Forget, for as long as it can be undone.
+var erasure: Erasure? = none
+pub live forgotten = @erasure?.lesson
+
+// Any other change to her lessons ends the offer for good, even if they later change back.
+task withdraw_undo {
+  run while @erasure is some(erasure) and not @learned.can_undo(erasure)
+
+  @erasure = none
+}
+
 pub fn teach(lesson: Lesson) {
   claim Memory.teach(_, lesson) called
 
@@ -22,10 +33,18 @@ pub fn teach(lesson: Lesson) {
 pub fn forget(lesson: Lesson) {
   claim Memory.forget(_, lesson) called
 
-  _ = @saved.change(pupil => pupil.memory.forget(lesson))
+  @erasure = @saved.change(pupil => pupil.memory.forget(lesson))
 }
 
-pub fn forget_everything() { @saved.change(pupil => pupil.memory = Memory()) }
+pub fn undo_forget() {
+  latest = @erasure.take() else return
+  @saved.change(pupil => pupil.memory.undo(latest))
+}
+
+pub fn forget_everything() {
+  @erasure = none
+  @saved.change(pupil => pupil.memory = Memory())
+}
 
 pub fn restyle(new_name: Text, new_coat: Coat) {
   @saved.change(pupil => pupil = Pupil { ..pupil, name: new_name, coat: new_coat })

@@ -42,6 +42,7 @@ pub view Notebook() {
         }
       }
     </data_table.Table>
+    <UndoOffer/>
   </section>
 }
 
@@ -55,4 +56,17 @@ view ForgetButton(entry: Entry, is_last: Bool) {
   >
     <Icon name={icons.eraser}/>
   </button>
+}
+
+// This stays when it's empty, so that a screen reader hears the offer come, and keeps its place
+// when the button goes.
+view UndoOffer() {
+  <div class="offer" role="status" tabindex="-1">
+    if kennel.forgotten is some(lesson) {
+      <p>"Forgotten: " <strong>{words.describe(lesson.scene)}</strong></p>
+      <button class="small" on.click={kennel.undo_forget()}>
+        <Icon name={icons.undo_2}/>"Undo"
+      </button>
+    }
+  </div>
 }

@@ -1,6 +1,7 @@
-import test_tabs { css, open_tab, wait }
-import ./playing { open_with, saved_lessons }
-import ./rules/schooling { curb, lake, puddle, schooled_in }
+import test_tabs { BrowserTab, css, open_tab, wait }
+import ./playing { open_with, save_of, saved_lessons }
+import ./rules/memory { Memory, puppy_school }
+import ./rules/schooling { curb, lake, puddle, school, schooled_in }
 
 with test_tabs
 
@@ -52,4 +53,162 @@ test "two tabs that are both on a walk teach the same dog, and lose nothing" {
   first.click("Her mind")
   expect first.texts(css(".notebook .scene"))
     == ["Puddle, 8 cm deep", "Open water, 80 cm deep", "Clear path, dry and level"]
+}
+
+// This is the dog of the first walk's first three stops, answered rightly.
+fn well_started() -> Memory {
+  var memory = schooled_in([lake(80)])
+  memory.teach(Lesson { scene: puddle(8), choice: :refuse, feedback: :correct })
+  school(edit memory, [curb(10)])
+  memory
+}
+
+fn without_the_puddle() -> BrowserTab {
+  tab = open_with(well_started())
+  for step in ["Her mind", "Forget Puddle, 8 cm deep"] { tab.click(step) }
+  expect tab.is_visible("Undo")
+  tab
+}
+
+fn listed(tab: BrowserTab) -> List<Text> { tab.texts(css(".notebook .scene")) }
+
+test "Forget names the lesson that it erased, and Undo saves it in its old place" {
+  tab = open_with(Memory())
+  tab.click("Start the walk")
+  for reply in ["Correct", "Correct", "Praise"] {
+    wait(6s)
+    tab.click(reply)
+  }
+
+  tab.click("Her mind")
+  expect saved_lessons(tab) == well_started().lessons and not tab.is_visible("Undo")
+  tab.click("Forget Puddle, 8 cm deep")
+  expect tab.texts(css(".notebook .offer")) == ["Forgotten: Puddle, 8 cm deep Undo"]
+  expect tab.is_visible("Juniper has 3 lessons") and tab.is_visible("Why she says no")
+  expect tab.texts(css(".pull b")) == ["76%", "16%", "8%"]
+  tab.click("Undo")
+  expect tab.is_visible("Why she says OK") and not tab.is_visible("Undo")
+  tab.reload()
+  tab.click("Her mind")
+  expect listed(tab) == [
+    "Curb, 10 cm down",
+    "Puddle, 8 cm deep",
+    "Open water, 80 cm deep",
+    "Clear path, dry and level",
+  ]
+  expect saved_lessons(tab) == well_started().lessons
+}
+
+test "a lesson that's brought back is no newer than it was, so it wins no more ties" {
+  var memory = schooled_in([curb(20), curb(80), curb(40)])
+  memory.teach(Lesson { scene: curb(60), choice: :refuse, feedback: :praise })
+  tab = open_with(memory)
+  for step in ["Her mind", "Curb, 50 cm down. Wise refusal"] { tab.click(step) }
+  reasons = css(".reason strong + small, .pull b")
+  expected: List<Text> = ["60 cm down", "47%", "40 cm down", "47%", "80 cm down", "6%"]
+  expect tab.texts(reasons) == expected
+  for step in ["Forget Curb, 20 cm down", "Undo"] { tab.click(step) }
+  expect tab.texts(reasons) == expected and tab.is_visible("Juniper has 5 lessons")
+}
+
+test "only the latest Forget is undone, once, and its offer outlasts looking and renaming" {
+  tab = without_the_puddle()
+  for step in [
+    "Forget Curb, 10 cm down",
+    "Puddle, 2 cm deep. Needless refusal",
+    "Open water, 40 cm deep. Wise refusal",
+    "Curb, 30 cm down. Missed hazard",
+    "Graduation",
+    "Your dog, Juniper",
+  ] {
+    tab.click(step)
+  }
+
+  tab.type("Name", "Nope")
+  tab.type("Coat", "Black")
+  for step in ["Save", "Her mind"] { tab.click(step) }
+  tab.hover("Undo")
+  tab.focus("Undo")
+  tab.right_click("Undo")
+  tab.press("tab")
+  expect tab.is_visible("Nope has 2 lessons") and saved_lessons(tab).size == 2
+  tab.click("Undo")
+  expect listed(tab) == ["Curb, 10 cm down", "Open water, 80 cm deep", "Clear path, dry and level"]
+  expect tab.is_visible("Nope has 3 lessons") and not tab.is_visible("Undo")
+  tab.click("Your dog, Nope")
+  expect tab.value("Coat") == "black"
+}
+
+test "a lesson ends the offer, whichever tab teaches it" {
+  tab = without_the_puddle()
+  teacher = if each(true, false) { tab } else { open_tab("/") }
+  teacher.set_frame_rate(2)
+  for step in ["Practice", "Remove", "Start the walk"] { teacher.click(step) }
+  wait(2s)
+  teacher.click("Praise")
+  tab.click("Her mind")
+  expect not tab.is_visible("Undo")
+  expect tab.texts(css(".notebook tr:has(.scene)", showing: "Puddle"))
+    == ["Puddle, 8 cm deep Praised for refusing No"]
+}
+
+test "a reload ends the offer" {
+  tab = without_the_puddle()
+  tab.reload()
+  tab.click("Her mind")
+  expect tab.is_visible("Juniper has 3 lessons") and not tab.is_visible("Undo")
+}
+
+// With the lake forgotten, the second dog has just the lesson that starting over leaves her.
+test "starting over ends the offer, even if it has nothing more to erase" {
+  tab = open_with(each(well_started(), schooled_in([lake(80)])))
+  for step in ["Her mind", "Forget Open water, 80 cm deep"] { tab.click(step) }
+  for step in ["Your dog, Juniper", "Start over", "Keep them"] { tab.click(step) }
+  expect tab.is_visible("Undo")
+  for step in ["Your dog, Juniper", "Start over", "Erase them"] { tab.click(step) }
+  expect not tab.is_visible("Undo") and saved_lessons(tab) == [puppy_school]
+}
+
+test "the offer outlasts another tab's renaming her, and Undo keeps that name" {
+  (tab, other) = (without_the_puddle(), open_tab("/"))
+  other.click("Your dog, Juniper")
+  other.type("Name", "Nope")
+  other.click("Save")
+  tab.click("Undo")
+  expect other.texts(css(".name-tag")) == ["Nope 4 lessons"]
+}
+
+test "an offer that another tab has ended stays ended, though that tab undoes its change" {
+  (tab, other) = (without_the_puddle(), open_tab("/"))
+  tab.click("Practice")
+  for step in ["Her mind", "Forget Curb, 10 cm down", "Undo"] { other.click(step) }
+  tab.click("Her mind")
+  expect tab.is_visible("Juniper has 3 lessons") and not tab.is_visible("Undo")
+}
+
+// A tab that the browser has frozen misses what the others save.
+test "Undo never overwrites lessons that its tab hadn't heard of" {
+  tab = without_the_puddle()
+  newer = schooled_in([curb(60)])
+  tab.store(:local, "dog", save_of(newer), is_heard: false)
+  tab.click("Undo")
+  expect saved_lessons(tab) == newer.lessons and not tab.is_visible("Undo")
+}
+
+test "Undo keeps a lesson that its tab first heard of by way of that Forget" {
+  tab = open_with(schooled_in([lake(80)]))
+  tab.click("Her mind")
+  tab.store(:local, "dog", save_of(well_started()), is_heard: false)
+  for step in ["Forget Open water, 80 cm deep", "Undo"] { tab.click(step) }
+  expect saved_lessons(tab) == well_started().lessons
+}
+
+test "a double click on Forget or on Undo acts once" {
+  tab = open_with(well_started())
+  tab.click("Her mind")
+  tab.double_click(each("Forget Puddle, 8 cm deep", "Forget Clear path, dry and level"))
+  expect saved_lessons(tab).size == 3
+  wait(1s)
+  tab.double_click("Undo")
+  expect saved_lessons(tab) == well_started().lessons
 }
