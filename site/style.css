@@ -28,6 +28,7 @@ h3 { font-size: 1rem; }
 [role="tabpanel"] { margin: 0; padding: 0; }
 .masthead [role="tablist"] { margin: 0; }
 .masthead em { color: var(--refuse); }
+.unreadable { margin-bottom: 12px; }
 
 /* Under the picture, every screen has a wide panel and a narrow one. */
 .desk { display: grid; grid-template-columns: minmax(0, 1fr) 420px; gap: 14px; margin-top: 14px; }

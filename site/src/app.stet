@@ -100,6 +100,11 @@ view Page() {
       </tabs.Tabs>
       <NameTag is_disabled={graduation.is_underway} on.start_over={start_over()}/>
     </header>
+    if kennel.is_unreadable {
+      <p class="alert warning unreadable" role="alert">
+        "Your saved dog couldn't be read, so this is a new puppy."
+      </p>
+    }
     <tabs.Panel id="screens">
       match @screen {
         :practice => <Practice/>

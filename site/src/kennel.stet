@@ -12,6 +12,7 @@ live saved = storage.slot("dog", Pupil {})
 pub live name = @saved.value.name
 pub live coat = @saved.value.coat
 pub live learned = @saved.value.memory
+pub live is_unreadable = @saved.is_unreadable
 
 // The latest Forget, for as long as it can be undone.
 var erasure: Erasure? = none

@@ -1,0 +1,70 @@
+import test_tabs { BrowserTab, open_blank_tab, open_tab, wait }
+import ./playing { saved_dog }
+
+with test_tabs
+
+const notice = "Your saved dog couldn't be read, so this is a new puppy."
+
+fn open_on(save: Str?) -> BrowserTab {
+  tab = open_blank_tab()
+  tab.store(:local, "dog", save)
+  tab.visit("/")
+  tab.set_frame_rate(2)
+  tab
+}
+
+fn correct_her_once(tab: BrowserTab) {
+  tab.click("Start the walk")
+  wait(2s)
+  tab.click("Correct")
+}
+
+test "every screen says that a save couldn't be read, until the new puppy is saved" {
+  unreadable = each("woof", "", `{"memory":{"lessons":[]}}`)
+  tab = open_on(unreadable)
+  for screen in ["Her mind", "Graduation", "Practice"] {
+    tab.click(screen)
+    expect tab.is_visible(notice)
+  }
+
+  correct_her_once(tab)
+  expect not tab.is_visible(notice)
+  tab.reload()
+  expect not tab.is_visible(notice) and tab.stored(:local, "dog.unread") == unreadable
+}
+
+test "her form saves the new puppy once it changes her, which ends the notice in every tab" {
+  (tab, other) = (open_on("woof"), open_tab("/"))
+  for step in ["Your dog, Juniper", "Save", "Your dog, Juniper"] { tab.click(step) }
+  expect other.is_visible(notice) and saved_dog(tab) == "woof"
+  tab.type("Name", "Nope")
+  tab.click("Save")
+  expect not tab.is_visible(notice) and not other.is_visible(notice)
+  expect tab.stored(:local, "dog.unread") == "woof"
+}
+
+test "the notice stays while there's no room to save the new puppy" {
+  tab = open_on("woof")
+  tab.set_storage_full(true)
+  correct_her_once(tab)
+  expect tab.is_visible(notice) and saved_dog(tab) == "woof"
+}
+
+test "a first visit has no notice" {
+  tab = open_on(none)
+  expect tab.is_visible("Your dog, Juniper") and not tab.is_visible(notice)
+}
+
+// The page wrote this before it had an undo or a notice.
+const earlier_save = `{"name":"Nope","coat":"black","memory":{"lessons":[`
+  + `{"scene":{"kind":"water","size":80,"has_ducks":false,"partner":"pip"},`
+  + `"choice":"go","feedback":"correct"},`
+  + `{"scene":{"kind":"path","size":0,"has_ducks":false,"partner":"pip"},`
+  + `"choice":"go","feedback":"praise"}]}}`
+
+test "a dog who was saved earlier opens unchanged, with no notice" {
+  tab = open_on(earlier_save)
+  tab.click("Her mind")
+  expect tab.is_visible("Nope has 2 lessons") and tab.is_visible("Why she says no")
+  expect not tab.is_visible(notice) and saved_dog(tab) == earlier_save
+}
