@@ -73,7 +73,8 @@ action start_over() {
 
   is_sure = await dialog.confirm(
     "Erase her lessons?",
-    detail: "She'll know only that forward means forward.",
+    detail: "She'll know only that forward means forward. "
+      + "Your layout, any walk and any report will go too.",
     accept: "Erase them",
     decline: "Keep them",
     is_destructive: true,

@@ -80,6 +80,29 @@ test "starting over asks first, and then takes the old report with it" {
     and not tab.is_visible("Graduation report")
 }
 
+test "starting over says all that it takes, and takes none of it without a yes" {
+  tab = open_with(schooled_in([lake(80)]))
+  before = saved_dog(tab)
+  for step in ["Remove", "Graduation", "Hand over the harness", "Skip to the report"] {
+    tab.click(step)
+  }
+
+  calls = tab.texts(css(".call"))
+  for step in ["Your dog, Juniper", "Start over"] { tab.click(step) }
+  expect tab.is_visible(
+    "She'll know only that forward means forward. Your layout, any walk and any report will go too."
+  )
+  tab.click("Keep them")
+  expect saved_dog(tab) == before and tab.texts(css(".call")) == calls
+  tab.click("Practice")
+  expect tab.texts(css(".stop strong")) == ["Puddle", "Curb", "Branch"]
+  for step in ["Start the walk", "Your dog, Juniper", "Start over", "Erase them"] {
+    tab.click(step)
+  }
+
+  expect tab.texts(css(".stop strong")) == ["Open water", "Puddle", "Curb", "Branch"]
+}
+
 test "starting over leaves her the first lesson, her name and her coat" {
   tab = open_with(schooled_in([lake(80)]))
   for step in ["Her mind", "Forget Clear path, dry and level", "Your dog, Juniper"] {
