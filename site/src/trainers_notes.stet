@@ -18,7 +18,10 @@ pub view TrainersNotes() {
       </p>
     }
     if @found.is_empty() {
-      <p>"She gets everything right that the school can set up. On to graduation!"</p>
+      <p>
+        "She gets everything right that the school can set up. "
+        "Graduation has scenes that she's never met, so it may still surprise her."
+      </p>
     } else if @found.size > most_notes {
       <small class="muted">"He has {@found.size - most_notes} more, for later."</small>
     }

@@ -19,6 +19,18 @@ test "a dog who refuses only the shallowest lake is sent to a deeper one" {
   expect first_note.contains("Open water, 40 cm deep")
 }
 
+test "his all-clear doesn't promise a pass" {
+  expect practice_scenes().size == 132
+  tab = open_with(schooled_in(practice_scenes()))
+  for screen in ["Her mind", "Graduation"] {
+    tab.click(screen)
+    expect tab.is_visible(
+      "She gets everything right that the school can set up. "
+        + "Graduation has scenes that she's never met, so it may still surprise her."
+    )
+  }
+}
+
 // A lesson always holds in its own scene, so practicing a scene that she gets wrong always helps.
 test "however she was taught, each note names a practice scene that she gets wrong" {
   set_time_limit(120s)
