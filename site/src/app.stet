@@ -10,6 +10,9 @@ import ./practice { Practice }
 import ./rules/memory { Memory }
 import ./rules/plan { Plan, first_plan }
 import ./rules/walk { Walk }
+import ./speech { BrowserSpeech, Speech }
+
+with Speech = BrowserSpeech {}
 
 // Inspecting a decision never teaches her anything. On every screen, the only lesson that can be
 // saved is the one that came of praising or correcting her on a walk.

@@ -1,6 +1,7 @@
 // NaviGator, the navigation app on Amara's phone.
 import browser
 import icons { Icon }
+import ./speech { Speech }
 
 var is_aloud = false
 
@@ -11,17 +12,12 @@ pub view Voice(line: Text) {
     run while @is_aloud
     restart on line
 
-    utterance = SpeechSynthesisUtterance(line)
-    utterance.lang = "en-US"
-    utterance.pitch = 0.7
-    utterance.rate = 1.1
-    window.speech_synthesis.cancel()
-    window.speech_synthesis.speak(utterance)
+    Speech.say(line)
   }
 
   fn toggle_sound() {
     @is_aloud = not @is_aloud
-    if not @is_aloud { window.speech_synthesis.cancel() }
+    if not @is_aloud { Speech.hush() }
   }
 
   <div class="caption voice">
