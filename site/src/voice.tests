@@ -31,3 +31,10 @@ test "NaviGator is heard only once its button is on, and until that's off again"
   tab.click("Speak aloud")
   expect Speech.heard is none
 }
+
+test "leaving Graduation cuts NaviGator off" {
+  tab = at_graduation()
+  tab.click("Speak aloud")
+  tab.click("Practice")
+  expect Speech.heard is none
+}
