@@ -11,6 +11,7 @@ import ./rules/memory { Memory }
 import ./rules/plan { Plan, first_plan }
 import ./rules/walk { Walk }
 import ./speech { BrowserSpeech, Speech }
+import ./voice
 
 with Speech = BrowserSpeech {}
 
@@ -40,6 +41,9 @@ claim never uses Storage.set except [
 ]
 
 claim before kennel.forget_everything() { dialog.confirm returned true }
+
+// Nothing speaks but the view that has the button to silence it.
+claim never uses Speech.say except [voice.Voice]
 
 table Screen | label: Str {
   practice   | "Practice"

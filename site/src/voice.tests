@@ -38,3 +38,26 @@ test "leaving Graduation cuts NaviGator off" {
   tab.click("Practice")
   expect Speech.heard is none
 }
+
+test "wherever the player goes, all that's heard is the line beside a button that can silence it" {
+  set_time_limit(120s)
+  tab = at_graduation()
+  walk: List<Text> = [
+    "Hand over the harness",
+    "Pause",
+    "Skip to the report",
+    "Stop 2: Open water. Missed hazard",
+  ]
+  (stay, exit) = each(
+    (List<Text>(), "Practice"),
+    (List<Text>(), "Her mind"),
+    (walk, "Practice"),
+    (walk, "Her mind"),
+    (walk, "Practice her mistakes"),
+  )
+  for step in ["Speak aloud"] + stay + [exit, "Graduation"] {
+    tab.click(step)
+    shown = if tab.is_visible("Speak aloud") { some(tab.texts(css(".voice p"))[0]) } else { none }
+    expect Speech.heard == shown
+  }
+}
