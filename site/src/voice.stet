@@ -12,12 +12,10 @@ pub view Voice(line: Text) {
     run while @is_aloud
     restart on line
 
+    // The line is cut off when the sound is turned off, the next line comes or this view goes.
+    on_exit(() => Speech.hush())
     Speech.say(line)
-  }
-
-  fn toggle_sound() {
-    @is_aloud = not @is_aloud
-    if not @is_aloud { Speech.hush() }
+    await sleep(forever)
   }
 
   <div class="caption voice">
@@ -30,7 +28,7 @@ pub view Voice(line: Text) {
           aria-label="Speak aloud"
           title="Speak aloud"
           aria-pressed={@is_aloud}
-          on.click={toggle_sound()}
+          on.click={@is_aloud = not @is_aloud}
         >
           <Icon name={if @is_aloud { icons.volume_2 } else { icons.volume_x }}/>
         </button>
