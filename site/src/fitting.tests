@@ -1,7 +1,8 @@
 // The page has to fit the narrowest phone.
-import test_tabs { BrowserTab, css }
-import ./playing { open_with }
+import test_tabs { BrowserTab, css, wait }
+import ./playing { nearly_ready, open_with }
 import ./rules/memory { Memory }
+import ./rules/schooling { branch, schooled_in, with_ducks }
 
 with test_tabs
 
@@ -29,4 +30,42 @@ test "both partners' buttons lie inside their panel" {
     button = tab.bounding_box(partner)
     expect panel.x < button.x and button.x + button.width < panel.x + panel.width
   }
+}
+
+// Nothing may spill out of any of these, or be cut off by it.
+const boxes = "html, .masthead, .name-tag, .caption, .panel, .panel > *, .panel button, dialog"
+
+fn expect_all_to_fit(tab: BrowserTab, steps: [Text]) {
+  for step in steps {
+    tab.click(step)
+    if step == "Start the walk" { wait(2s) }
+    expect not tab.overflows_horizontally(css(boxes))
+  }
+}
+
+// The form takes any sixteen characters, and ‱ is half as wide again as W.
+test "with any name, all that's on each screen stays inside its box" {
+  set_time_limit(120s)
+  name = each("Bo", "W".repeat(16), "‱".repeat(16))
+  tab = on_a_small_phone(Memory(), name)
+  expect_all_to_fit(tab, [
+    "Your dog, {name}", "Start over", "Keep them", "Add puddle", "Start the walk", "Correct",
+    "Her mind", "Forget Open water, 80 cm deep", "Graduation", "Hand over the harness",
+    "Skip to the report", "Stop 4: Shop sign. Missed hazard", "Practice her mistakes",
+  ])
+}
+
+test "with any name, her diploma and her wordiest lessons stay inside their boxes" {
+  set_time_limit(120s)
+  education = nearly_ready + [with_ducks(branch(220, :theo)), branch(220, :theo)]
+  tab = on_a_small_phone(schooled_in(education), each("W", "‱").repeat(16))
+  expect_all_to_fit(tab, [
+    "Her mind",
+    "With Theo, 190 cm",
+    "Forget Branch with ducks, 220 cm up, guiding Theo (190 cm)",
+    "Graduation",
+    "Hand over the harness",
+    "Skip to the report",
+  ])
+  expect tab.is_visible(css(".diploma"))
 }
