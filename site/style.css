@@ -23,6 +23,10 @@ h1, h2, h3, p { margin: 0; }
 h2 { font: 700 1.15rem/1.3 var(--font-heading); }
 h3 { font-size: 1rem; }
 
+/* Her name may be a single word that's wider than a phone. */
+h2, p, .caption, .name-tag { overflow-wrap: anywhere; }
+.name-tag { max-width: 100%; white-space: normal; }
+
 .masthead { display: flex; flex-wrap: wrap; align-items: center; gap: 8px 20px; padding: 12px 0; }
 .masthead h1 { margin-right: auto; font-size: 1.6rem; }
 [role="tabpanel"] { margin: 0; padding: 0; }
@@ -59,7 +63,7 @@ h3 { font-size: 1rem; }
 .outcome-needless_refusal { background: #f7cf6e; color: #573d00; }
 .outcome-missed_hazard { background: var(--refuse); color: white; }
 
-.headline { font: 700 1.55rem/1.25 var(--font-heading); overflow-wrap: anywhere; }
+.headline { font: 700 1.55rem/1.25 var(--font-heading); }
 
 /* A caption lies over the picture's soil, or under the picture if that's too narrow. */
 .caption {

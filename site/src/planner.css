@@ -1,5 +1,9 @@
 .props { --gap: 6px; }
 
+/* The partners' buttons are stacked if there's no room for them side by side. */
+.segmented { flex-wrap: wrap; max-width: 100%; }
+.segmented button { flex: auto; }
+
 .stops {
   display: grid;
   grid-template-columns: repeat(auto-fill, minmax(88px, 1fr));
@@ -40,4 +44,8 @@
 @media (max-width: 700px) {
   .stops { grid-template-columns: repeat(4, minmax(0, 1fr)); gap: 0; }
   .stop, .stop small { font-size: 0.78rem; }
+}
+
+@media (max-width: 350px) {
+  .segmented button { padding-inline: 5px; }
 }
