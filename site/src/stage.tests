@@ -13,6 +13,7 @@ const yellow_fur = TestColor { r: 0xe9, g: 0xb4, b: 0x65, a: 255 }
 const black_fur = TestColor { r: 0x45, g: 0x43, b: 0x4d, a: 255 }
 const roadbed = TestColor { r: 0x50, g: 0x52, b: 0x5b, a: 255 }
 const mortarboard = TestColor { r: 0x23, g: 0x30, b: 0x4f, a: 255 }
+const banner = TestColor { r: 0x24, g: 0x70, b: 0x5a, a: 255 }
 
 // Reads the picture at a point that's given in centimeters, from the scene's near edge and up from
 // the path. In a test's window the canvas is 1240 by 408, and a centimeter is 0.85 pixels.
@@ -102,4 +103,10 @@ test "a stop's thumbnail follows its slider" {
   tab.type("Size", "20")
   shallow = tab.color_at(thumbnail, 52.0, 46.0)
   expect deep.b > deep.r and shallow.b < shallow.r
+}
+
+test "Her mind has no finish banner" {
+  tab = open_with(schooled_in([]))
+  tab.click("Her mind")
+  expect color_at(tab, 600.0, 268.0) != banner
 }
