@@ -1,6 +1,6 @@
 // Graduation day. The player only watches, and nothing here teaches her.
 import icons { Icon }
-import ./art/staging { Shot }
+import ./art/staging { Shot, lone_shot }
 import ./commentary { Commentary, StopHeading }
 import ./kennel
 import ./reasons { Reasons }
@@ -64,8 +64,7 @@ fn voice_line() -> Text {
 }
 
 fn present_shot() -> Shot {
-  current = @outing
-    else return Shot { stops: [Scene { kind: :path, partner: :amara }], beat: :posing }
+  current = @outing else return lone_shot(Scene { kind: :path, partner: :amara }, :posing)
   shot = shot_for(current, @inspected)
   has_passed = report_on(current.decisions).grade() is :honors | :pass
   if shot.beat == :finished and has_passed { Shot { ..shot, beat: :celebrating } } else { shot }

@@ -1,5 +1,5 @@
 // A look inside her head, at what she'd do in every scene that the school can set up, and why.
-import ./art/staging { Shot }
+import ./art/staging { lone_shot }
 import ./commentary { OutcomeTag }
 import ./kennel
 import ./notebook { Notebook }
@@ -18,7 +18,7 @@ var imagined = Scene { kind: :puddle, size: 8 }
 pub view Mind() {
   live thought = decide(kennel.learned, @imagined)
 
-  <Stage shot={Shot { stops: [@imagined], beat: :imagining(@thought.choice()) }}/>
+  <Stage shot={lone_shot(@imagined, :imagining(@thought.choice()))}/>
   <div class="desk">
     <section class="panel">
       <header>

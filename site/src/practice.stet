@@ -1,7 +1,7 @@
 // Practice walks, which are the only place where she's taught anything.
 import icons { Icon }
 import widgets/shortcuts { Command }
-import ./art/staging { Shot }
+import ./art/staging { Shot, lone_shot }
 import ./commentary { Commentary, StopHeading }
 import ./kennel
 import ./planner { Planner }
@@ -28,7 +28,7 @@ var inspected: Size? = none
 // While a walk is being laid out, the party poses at the selected stop.
 live preview = match @layout.selected_position() {
   some(position) => Shot { stops: @layout.scenes(), position, beat: :posing }
-  none => Shot { stops: [Scene { kind: :path, partner: @layout.partner }], beat: :posing }
+  none => lone_shot(Scene { kind: :path, partner: @layout.partner }, :posing)
 }
 
 pub fn commands() -> List<Command<Reply>> {

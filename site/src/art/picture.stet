@@ -37,8 +37,11 @@ pub fn Frame.draw(self, pen: Pen, width: F64, height: F64) {
 
 fn Frame.draw_walk(self, pen: Pen, camera: Camera) {
   park.draw_park(pen, camera, @weather)
-  gate_x = (F64(@shot.stops.size) - 0.41) * stop_spacing
-  pen.at(gate_x, 0.0, () => finale.draw_gate(pen, "HOME AND DRY"))
+  if @shot.has_finish {
+    gate_x = (F64(@shot.stops.size) - 0.41) * stop_spacing
+    pen.at(gate_x, 0.0, () => finale.draw_gate(pen, "HOME AND DRY"))
+  }
+
   for position, scene in @shot.stops {
     x = F64(position) * stop_spacing
     if position == @shot.position or (x - @focus).abs() > camera.width + stop_spacing { continue }

@@ -30,7 +30,12 @@ pub type Beat =
   | celebrating
 
 // What's happening, and at which of a walk's stops.
-pub data Shot { stops: List<Scene>, position: Size = 0, beat: Beat }
+pub data Shot { stops: List<Scene>, position: Size = 0, beat: Beat, has_finish: Bool = true }
+
+// A scene by itself, which is no part of a walk.
+pub fn lone_shot(scene: Scene, beat: Beat) -> Shot {
+  Shot { stops: [scene], beat, has_finish: false }
+}
 
 pub fn Shot.scene(self) -> Scene { @stops[@position] }
 
