@@ -1,5 +1,7 @@
+import math { pi }
 import test_tabs { BrowserTab, css }
 import ./playing { open_with }
+import ./rules/report { Outcome }
 import ./rules/schooling { lake, schooled_in }
 
 with test_tabs
@@ -40,4 +42,42 @@ test "a lesson's No isn't in the red of a missed hazard" {
   tab.click("Her mind")
   missed = colors_of(tab, css(".legend .tag", text: "Missed hazard"))
   expect not colors_of(tab, css(".reason .tag", text: "No")).any(color => missed.has(color))
+}
+
+fn channels(color: Str) -> (F64, F64, F64) {
+  rgb = color.parse_digits(16) else panic("{color} isn't hex")
+  (F64(rgb / 65536), F64(rgb / 256 % 256), F64(rgb % 256))
+}
+
+// In degrees round the color wheel. White and gray have none.
+fn hue(color: Str) -> F64? {
+  (red, green, blue) = channels(color)
+  if red == green == blue { return none }
+  (3.0.sqrt() * (green - blue)).atan2(2.0 * red - green - blue) * 180.0 / pi
+}
+
+// A paler red is still red, so this goes by hue.
+fn look_alike(one: Str, other: Str) -> Bool {
+  gap = ((hue(one) else return one == other) - (hue(other) else return false)).abs()
+  min(gap, 360.0 - gap) < 35.0
+}
+
+fn brightness(color: Str) -> F64 {
+  (red, green, blue) = channels(color)
+  0.3 * red + 0.59 * green + 0.11 * blue
+}
+
+test "a lesson's OK and No look like no outcome, and unlike each other even in gray" {
+  tab = open_with(schooled_in([lake(80)]))
+  tab.click("Her mind")
+  taken = Outcome.all.flat_map(outcome => colors_of(tab, css(".legend .tag", text: outcome.label)))
+  (ok, no) = each(
+    (css(".notebook .tag", text: "OK"), css(".notebook .tag", text: "No")),
+    (css(".reason .tag", text: "OK"), css(".reason .tag", text: "No")),
+    (css(".reason.outvoted .bar > div"), css(".reason:not(.outvoted) .bar > div")),
+  )
+  (ok_colors, no_colors) = (colors_of(tab, ok), colors_of(tab, no))
+  for color in ok_colors + no_colors { expect not taken.any(other => look_alike(color, other)) }
+  expect not look_alike(ok_colors[0], no_colors[0])
+  expect (brightness(ok_colors[0]) - brightness(no_colors[0])).abs() > 64.0
 }
