@@ -11,5 +11,9 @@ ol { display: grid; gap: 8px; margin: 0; padding: 0; }
 .pull b { font-size: 0.85rem; }
 .bar { width: 100%; height: 6px; overflow: hidden; border-radius: 3px; background: var(--rule); }
 .bar > div { height: 100%; }
-.toward-go { background: var(--go); }
-.toward-refuse { background: var(--refuse); }
+
+/* Green, amber and red are for outcomes. What a lesson says is neither right nor wrong by itself. */
+.says-go { background: #d3e8fa; color: #14508a; }
+.says-refuse { background: #5e2a7e; color: #f8eeff; }
+.toward-go { background: #4a9fe5; }
+.toward-refuse { background: #5e2a7e; }

@@ -5,7 +5,7 @@ import ./thumbnail { Thumbnail }
 import ./words
 
 pub view ChoiceTag(choice: Choice) {
-  <span class="tag {choice.name}">{words.choice_label(choice)}</span>
+  <span class="tag says-{choice.name}">{words.choice_label(choice)}</span>
 }
 
 // `waiting_text` stands in while there's no decision to explain.
