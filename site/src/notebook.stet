@@ -31,7 +31,10 @@ pub view Notebook() {
   live lessons = data_table.table(@entries, entry => entry.scene, @columns, is_paged: false)
 
   <section class="panel notebook">
-    <h2>"{kennel.name} has {@entries.size.with_noun("lesson", "lessons")}"</h2>
+    <header>
+      <h2>"{kennel.name} has {@entries.size.with_noun("lesson", "lessons")}"</h2>
+      <UndoOffer/>
+    </header>
     <data_table.Table table={@lessons} label="Her lessons" style.max-height="26rem">
       view cell(entry, field) {
         match field {
@@ -42,17 +45,21 @@ pub view Notebook() {
         }
       }
     </data_table.Table>
-    <UndoOffer/>
   </section>
 }
 
 view ForgetButton(entry: Entry, is_last: Bool) {
+  fn forget() {
+    kennel.forget(entry.lesson)
+    Window.scroll_into_view("undo-offer")
+  }
+
   <button
     class="small ghost icon"
     title="Forget this lesson"
     aria-label="Forget {entry.scene}"
     disabled={is_last}
-    on.click={kennel.forget(entry.lesson)}
+    on.click={forget()}
   >
     <Icon name={icons.eraser}/>
   </button>
@@ -61,7 +68,7 @@ view ForgetButton(entry: Entry, is_last: Bool) {
 // This stays when it's empty, so that a screen reader hears the offer come, and keeps its place
 // when the button goes.
 view UndoOffer() {
-  <div class="offer" role="status" tabindex="-1">
+  <div id="undo-offer" class="offer" role="status" tabindex="-1">
     if kennel.forgotten is some(lesson) {
       <p>"Forgotten: " <strong>{words.describe(lesson.scene)}</strong></p>
       <button class="small" on.click={kennel.undo_forget()}>

@@ -1,6 +1,7 @@
 import test_tabs { BrowserTab, css, open_tab, wait }
 import ./playing { open_with, save_of, saved_lessons }
 import ./rules/memory { Memory, puppy_school }
+import ./rules/quirks { practice_scenes }
 import ./rules/schooling { curb, lake, puddle, school, schooled_in }
 
 with test_tabs
@@ -211,4 +212,26 @@ test "a double click on Forget or on Undo acts once" {
   wait(1s)
   tab.double_click("Undo")
   expect saved_lessons(tab) == well_started().lessons
+}
+
+test "the offer comes into view and covers no lesson, however far down the erased one was" {
+  tab = open_with(schooled_in(practice_scenes()))
+  (width, height) = each((1280, 800), (320, 640))
+  tab.resize(width, height)
+  tab.click("Her mind")
+
+  // The first turns of the wheel reach the end of her lessons, and the rest scroll the page.
+  for _ in 0..4 {
+    tab.scroll_by(css(".notebook > :last-child"), 0.0, 20000.0)
+    wait(1s)
+  }
+
+  tab.click("Forget Puddle, 2 cm deep")
+  wait(1s)
+  offer = tab.bounding_box(css(".offer"))
+  expect 0.0 <= offer.y and offer.y + offer.height <= F64(height)
+  expect not offer.overlaps(tab.bounding_box(css(".stage")))
+  expect not offer.overlaps(tab.bounding_box(css(".notebook > :last-child")))
+  tab.click("Undo")
+  expect saved_lessons(tab) == schooled_in(practice_scenes()).lessons
 }
