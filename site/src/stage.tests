@@ -1,13 +1,17 @@
 import test_tabs { BrowserTab, TestColor, css, wait }
 import ./playing { nearly_ready, open_with }
 import ./rules/quirks { practice_scenes }
-import ./rules/scene { Scene }
+import ./rules/scene { Partner, Scene }
 import ./rules/schooling { curb, lake, schooled_in }
 
 with test_tabs
 
 const trainers_vest = TestColor { r: 0xf5, g: 0xc3, b: 0x31, a: 255 }
 const pips_coat = TestColor { r: 0x8a, g: 0x5f, b: 0xb0, a: 255 }
+const trainers_cap = TestColor { r: 0x3d, g: 0x6b, b: 0x58, a: 255 }
+const leaves = TestColor { r: 0x3f, g: 0x8a, b: 0x55, a: 255 }
+const pips_hair = TestColor { r: 0xc8, g: 0x62, b: 0x2c, a: 255 }
+const amaras_hair = TestColor { r: 0x24, g: 0x1b, b: 0x1a, a: 255 }
 const theos_hair = TestColor { r: 0x3b, g: 0x2c, b: 0x25, a: 255 }
 const yellow_fur = TestColor { r: 0xe9, g: 0xb4, b: 0x65, a: 255 }
 const black_fur = TestColor { r: 0x45, g: 0x43, b: 0x4d, a: 255 }
@@ -17,9 +21,14 @@ const banner = TestColor { r: 0x24, g: 0x70, b: 0x5a, a: 255 }
 
 // Reads the picture at a point that's given in centimeters, from the scene's near edge and up from
 // the path. In a test's window the canvas is 1240 by 408, and a centimeter is 0.85 pixels.
+fn color_now(tab: BrowserTab, along: F64, up: F64) -> TestColor {
+  tab.color_at(css(".stage canvas"), 620.0 + along * 0.85, 408.0 - (162.0 + up) * 0.85)
+}
+
+// This lets the picture settle first.
 fn color_at(tab: BrowserTab, along: F64, up: F64) -> TestColor {
   wait(1500ms)
-  tab.color_at(css(".stage canvas"), 620.0 + along * 0.85, 408.0 - (162.0 + up) * 0.85)
+  color_now(tab, along, up)
 }
 
 // The cutaway begins 24 cm below the middle of the path.
@@ -44,6 +53,49 @@ test "a branch and a partner are drawn at their true heights" {
   expect is_leafy_at(tab, 144.0) and not is_leafy_at(tab, 136.0)
   tab.click("With Theo, 190 cm")
   expect color_at(tab, -210.0, 187.0) == theos_hair and color_at(tab, -210.0, 194.0) != theos_hair
+}
+
+// The highest point that has this color, which may be a pixel low where an edge is smoothed.
+fn top_of(tab: BrowserTab, color: TestColor, along: F64) -> Int {
+  for up in reverse 140..220 {
+    if color_now(tab, along, F64(up)) == color { return up }
+  }
+
+  panic("nothing there has that color")
+}
+
+// Hair or a cap is drawn up to 2 cm off, and a pixel is about 1 cm more. That's less than the 5 cm
+// that the rules leave over a head.
+test "everyone is drawn as tall as the rules take them to be" {
+  (step, color, along, height) = each(
+    ("With Pip, 155 cm", trainers_cap, -343.0, staging.trainer_height),
+    ("With Pip, 155 cm", pips_hair, -210.0, Partner.pip.height),
+    ("With Theo, 190 cm", theos_hair, -210.0, Partner.theo.height),
+    ("Graduation", amaras_hair, -219.0, Partner.amara.height),
+  )
+  tab = open_with(schooled_in([]))
+  tab.click(step)
+  wait(1500ms)
+  expect (top_of(tab, color, along) - height).abs() <= 3
+}
+
+test "the trainer follows Pip under a 180 cm branch, with his cap below it" {
+  tab = open_with(schooled_in([]))
+  for _ in 0..3 { tab.click("Remove") }
+  tab.type("Size", "180")
+  tab.click("Start the walk")
+  wait(2s)
+
+  // The camera keeps him at one place. At this rate, one frame has the lowest leaves right there.
+  tab.set_frame_rate(5)
+  tab.click("Say nothing")
+  for _ in 0..25 {
+    if color_now(tab, -350.0, 183.0) == leaves { break }
+    wait(100ms)
+  }
+
+  expect color_now(tab, -350.0, 183.0) == leaves
+  expect 170 < top_of(tab, trainers_cap, -343.0) < 180
 }
 
 test "she sits when she refuses, and the trainer blocks the path only when she doesn't" {
