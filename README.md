@@ -11,15 +11,17 @@ It's a web page written in Stet, and drawn on a 2D canvas. Stet's pages are expe
 ## How to play
 
 - **Practice.** Lay out up to eight stops from puddles, open water, curbs and branches. Set their sizes, add ducks, and pick a short or a tall partner. At each stop she goes ahead or refuses, and you praise her (P), correct her (C) or say nothing (N). She believes you even when you're wrong.
-- **Her mind.** See what she'd do in every practice scene, and why. You can erase a lesson here. The trainer's notes list her bad habits, each with a scene to practice.
-- **Graduation.** Watch her guide Amara past ten scenes that she has never met. She passes with no missed hazard and at most one needless refusal, and gets honors with neither. Honors can be won with six lessons. A dog who gets every practice scene right may still be surprised here, so the trainer never promises a pass. She walks by the lessons that she set off with, whatever another tab does meanwhile. "Practice her mistakes" lays out the school's nearest matches for the scenes that she got wrong, as far as they fit.
+- **Her mind.** See what she'd do in every practice scene, and why. You can erase a lesson here, and undo that. Green, amber and red are for outcomes, so on every screen a lesson's OK is blue and its No is purple. The trainer's notes list her bad habits, each with a scene to practice.
+- **Graduation.** Watch her guide Amara past ten scenes that she has never met. She passes with no missed hazard and at most one needless refusal, and gets honors with neither. Honors can be won with six lessons. A dog who gets every practice scene right may still be surprised here, so the trainer never promises a pass. She walks by the lessons that she set off with, whatever another tab does meanwhile. "Practice her mistakes" lays out the school's nearest matches for the scenes that she got wrong, as far as they fit. NaviGator can speak aloud if you turn that on, and falls silent when you leave this screen.
+
+Everything fits a window that's 320 px wide, whatever her name. Only a walk has a finish banner.
 
 ## What's kept, and what can be lost
 
 Her lessons, name and coat are kept in the browser. Click her name to change it, or to start over.
 
-- **Forget has an undo.** The notebook names the erased lesson's scene, and Undo puts it back in its old place and saves it. Only the latest Forget can be undone, and only once. The offer survives looking around, changing screens, and changing her name or coat. It ends on a reload, on starting over, or when her lessons change in any other way, in this tab or another.
-- **A save that can't be read is announced.** Every screen says "Your saved dog couldn't be read, so this is a new puppy." until the new puppy has been saved. The old text is then set aside as "dog.unread", which the page never offers back.
+- **Forget has an undo.** The notebook names the erased lesson's scene, and Undo puts it back in its old place and saves it. Only the latest Forget can be undone, and only once. The offer survives looking around, changing screens, and changing her name or coat. It ends on a reload, on starting over in this tab, or when her lessons change in any other way, in this tab or another.
+- **A save that can't be read is announced.** Every screen says "Your saved dog couldn't be read, so this is a new puppy." until the new puppy has been saved, which happens at the first change to her lessons, name or coat. The old text is then set aside as "dog.unread", which the page never offers back.
 - **A layout, a walk or a report lasts only until a reload.** Without asking, "Surprise her" replaces the layout, and "Practice her mistakes" also ends any practice walk and drops the graduation report. Start over takes all three along with her lessons, and its question says so.
 
 ## How she thinks
@@ -47,8 +49,12 @@ She never sees what's really dangerous. That's water over 15 cm deep, a drop of 
 - **Only tested.** That the page shows the right decision's lessons and shares, on a walk, in a report and in the chart.
 
 ### Inspecting a decision never teaches her
-- **Proved, for every screen.** She's taught only the lesson that answering a waiting choice gave. Only the three buttons under a practice walk, and the handler of their keys, can answer her. Only a lesson's Forget button can erase a single lesson, and starting over needs a yes. Nothing else saves, apart from changing her name or coat. `Memory.forget` removes just that lesson, unless it's her last.
+- **Proved, for every screen.** She's taught only the lesson that answering a waiting choice gave. Only the three buttons under a practice walk, and the handler of their keys, can answer her. Only a lesson's Forget button can erase a single lesson, only the notebook's offer of Undo can bring one back, and starting over needs a yes. Nothing else saves, apart from changing her name or coat. `Memory.forget` removes just that lesson, unless it's her last.
 - **Only tested.** That those buttons act only when they're pressed, and not when they're pointed at or focused. That the keys do nothing on another screen, in a dialog or by being held down, and that a Forget button passes its own row's lesson.
+
+### Undo brings back just the lesson that was erased
+- **Proved.** If her lessons are as a Forget left them, `Memory.undo` makes them exactly what they were before it, in the same order. Otherwise it changes nothing. Either way she loses no lesson, and gains none but the erased one.
+- **Only tested.** That Undo is given the latest Forget, and that its result is saved. When the offer shows and ends, and which scene it names.
 
 ### The report counts the two mistakes apart
 - **Proved.** Missed hazards are her go-aheads at hazards, and needless refusals are her refusals of safe scenes. With the right calls, they add up to all her decisions. Which counts earn each of the four grades is proved too, and so is that a dog who passes refused every hazard on the walk.
@@ -56,19 +62,21 @@ She never sees what's really dangerous. That's water over 15 cm deep, a drop of 
 
 ### A trainer always steps in before harm
 - **Proved.** A hazard is just what the limits above say. Whatever she was taught, no decision's outcome is to walk through one, and the trainer steps in just when she goes ahead at one. After a second of her waiting there, he stands between her and it. At no moment is the dog, her partner or the trainer placed in the hazard of the stop that they're at. He also goes round anything overhead that's too low for him, though her partner fits under it.
-- **Only tested.** That the picture draws people where they're placed, and scenes at their true depths and heights. The tests read a few points of it.
+- **Only tested.** That the picture draws people where they're placed, and scenes at their true depths and heights. The tests read a few points of it. They find the top of each person's head within 3 cm of their height, and the trainer's cap below a 180 cm branch as he walks under it.
 
 ### Where the proofs stop
-The proofs about the whole page rest on Stet's experimental model of vars and handlers, and no proof says what a view shows. The rules that she has at least one lesson, and no two about the same scene, are proved of every change. For a save that's read back they're checked at run time, and one that breaks them gives a new puppy.
+The proofs about the whole page rest on Stet's experimental model of vars and handlers, and no proof says what a view shows. The rules that she has at least one lesson, and no two about the same scene, are proved of every change. For a save that's read back they're checked at run time, and one that breaks them counts as unreadable.
 
 It's proved that each of the trainer's notes has a scene that she gets wrong, and that he has none just when she gets every practice scene right. Which habit he blames is only tested, and so are the list of practice scenes, the rehearsal of her mistakes, the graduation route and the planner.
 
-NaviGator can speak aloud, if you turn that on. A test checks that the walk goes on while it's on, but nobody has listened to it.
+The notice of an unreadable save, the fit at 320 px and the finish banner are only tested. So are the lessons' colors, which the tests look up in the style sheets, since they can't read pixels outside a canvas.
+
+No test can hear the browser's own speech, and nobody has listened to it. The tests listen to a stand-in for it, which falls silent on every way out of Graduation, and check that the walk goes on with the real one.
 
 ## The code
 
 - site/src/rules has the rules and their claims, with no vars or views. Start with decision.stet.
 - site/src/art draws the picture. There, staging.stet says where everyone stands.
-- site/src has the screens, and kennel.stet keeps the dog.
+- site/src has the screens, and kennel.stet keeps the dog and the latest Forget.
 
-The page uses Stet's look, icons, tabs, dialog, shortcuts, sortable and data_table. It leaves out toasts, since every result is shown in place, and tooltips, since the browser's own do for its two icon buttons. The chart in Her mind isn't a data_table, because it's five scales of buttons that share no columns.
+The page uses Stet's look, icons, tabs, dialog, shortcuts, sortable and data_table. It leaves out toasts, since every result is shown in place, the offer of Undo belongs in the notebook, and the notice of an unreadable save mustn't be dismissed. It leaves out tooltips, since the browser's own do for its two icon buttons. The chart in Her mind isn't a data_table, because it's five scales of buttons that share no columns.
