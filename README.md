@@ -13,12 +13,23 @@ It's a web page written in Stet, and drawn on a 2D canvas. Stet's pages are expe
 - **Practice.** Lay out up to eight stops from puddles, open water, curbs and branches. Set their sizes, add ducks, and pick a short or a tall partner. At each stop she goes ahead or refuses, and you praise her (P), correct her (C) or say nothing (N). She believes you even when you're wrong.
 - **Her mind.** See what she'd do in every practice scene, and why. You can erase a lesson here, and undo that. Green, amber and red are for outcomes, so on every screen a lesson's OK is blue and its No is purple. The trainer's notes list her bad habits, each with a scene to practice.
 - **Graduation.** Watch her guide Amara past ten scenes that she has never met. She passes with no missed hazard and at most one needless refusal, and gets honors with neither. Honors can be won with six lessons. A dog who gets every practice scene right may still be surprised here, so the trainer never promises a pass. She walks by the lessons that she set off with, whatever another tab does meanwhile. "Practice her mistakes" lays out the school's nearest matches for the scenes that she got wrong, as far as they fit. NaviGator can speak aloud if you turn that on, and falls silent when you leave this screen.
+- **At work.** A graduate guides Amara, Wen (149 cm) and Otis (198 cm) in turn, on days that are numbered from 1 and never run out. You watch a day as you do Graduation, and the other screens are closed until it ends.
 
 Everything fits a window that's 320 px wide, whatever her name. Only a walk has a finish banner.
 
+## Her working life
+
+- **The diploma.** Finishing Graduation with a pass or honors earns it, and she can't work without it. A pass can rise to honors, and no later walk lowers it.
+- **A day's route** depends only on its number, and no two of the first 100 are alike. It has four hazards and four safe stops in mixed order, and both sets have water, a drop and something overhead. Two to four have ducks, and at least four are within 15 cm of a hazard's limit. She can tell each from every practice scene.
+- **Every day can be won.** The school's nearest matches for a stop are all hazards if it's one, and all safe if it isn't. Pip stands in for Wen, and Theo for the others. A dog who has been taught the right thing in all 132 practice scenes makes no mistake on any day.
+- **A day is walked once.** Its whole result is saved as she sets off, and if it can't be saved she doesn't go. That tab gives nothing away before she gets there, while another tab, or a reload, shows the result and offers the next day.
+- **Her record** has each day that she has begun exactly once, newest first, and totals the three counts apart. The latest 20 reopen as reports, with the lessons and shares that decided them then. Neither a day's counts nor its reasons ever change. "Practice her mistakes" uses that day's stand-in, and leaves the day in the record. Working, or looking at her record, never changes her lessons.
+- **The gold harness.** A good day has no missed hazard and at most one needless refusal. Three in a row earn the harness, which she wears on every screen from the end of that walk.
+- **Only Start over takes these away.** The new puppy inherits none of them, even from a walk that's still going on in another tab.
+
 ## What's kept, and what can be lost
 
-Her lessons, name and coat are kept in the browser. Click her name to change it, or to start over.
+Her lessons, name, coat, diploma and record are kept in the browser. Click her name to change it, or to start over.
 
 - **Forget has an undo.** The notebook names the erased lesson's scene, and Undo puts it back in its old place and saves it. Only the latest Forget can be undone, and only once. The offer survives looking around, changing screens, and changing her name or coat. It ends on a reload, on starting over in this tab, or when her lessons change in any other way, in this tab or another.
 - **A save that can't be read is announced.** Every screen says "Your saved dog couldn't be read, so this is a new puppy." until the new puppy has been saved, which happens at the first change to her lessons, name or coat. The old text is then set aside as "dog.unread", which the page never offers back.
