@@ -21,6 +21,8 @@ table figure_of(partner: Partner) -> Figure {
   :pip   => :pip
   :theo  => :theo
   :amara => :amara
+  :wen   => :wen
+  :otis  => :otis
 }
 
 fn Party.is_blocked(self) -> Bool { @beat is :waiting(outcome) and outcome.trainer_steps_in }

@@ -13,6 +13,8 @@ pub table Figure | skin: Str | hair: Str | coat: Str | sleeve: Str | trousers: S
   pip            | "#f3c9a5" | "#c8622c" | "#8a5fb0" | "#734c98"   | "#3c4a68"
   theo           | "#d9a173" | "#3b2c25" | "#3f8fbf" | "#2f77a3"   | "#5b4a3c"
   amara          | "#8a5738" | "#241b1a" | "#d8566a" | "#ba4155"   | "#33405c"
+  wen            | "#ecc59c" | "#1c2230" | "#1f9c96" | "#17807b"   | "#4d3f5e"
+  otis           | "#5f3b28" | "#e8e6e1" | "#d9772f" | "#b95f1f"   | "#3a3f47"
   trainer        | "#e8b48c" | "#d9d5cc" | "#f5c331" | "#3d6b58"   | "#47524c"
 }
 
@@ -63,17 +65,31 @@ fn Person.draw_arm(self, pen: Pen) {
 fn draw_head(pen: Pen, figure: Figure) {
   if figure == :amara { pen.dot(-10.0, 0.0, 17.0, figure.hair) }
   if figure == :pip { pen.line("M-14 -6 Q-28 -4 -24 16", figure.hair, 9.0) }
+  if figure == :wen { pen.shape("M0 -16 Q-20 -16 -20 4 V16 H0 Z", figure.hair) }
   pen.dot(0.0, 0.0, 15.5, figure.skin)
+  if figure == :otis {
+    pen.shape("M-6 2 Q4 9 15 6 Q16 23 5 22 Q-7 19 -6 2 Z", figure.hair)
+  }
+
   pen.dot(15.0, 3.0, 3.0, figure.skin)
   pen.shape("M14 -9 A17 17 0 0 0 -14 10 Q-5 4 -4 -7 Q6 -6 14 -9 Z", figure.hair)
   pen.line("M5 8 q3 3 7 1", ink, 1.3)
 
-  // Volunteers practice in a blindfold, and Amara wears dark glasses.
+  // Volunteers practice in a blindfold, and each handler has their own dark glasses.
   match figure {
     :pip | :theo => pen.line("M-15 -2 H13 M-16 -2 l-6 6", "#2c2b33", 6.5)
     :amara => {
       pen.line("M-5 -3 H14", ink, 1.8)
       pen.box(4.0, -5.0, 12.0, 8.0, "#17120f", corner: 3.0)
+    }
+    :wen => {
+      pen.line("M-5 -3 H14", paper, 1.8)
+      pen.dot(10.0, -1.0, 6.4, paper)
+      pen.dot(10.0, -1.0, 4.8, "#17120f")
+    }
+    :otis => {
+      pen.line("M-5 -4 H16", "#f2b53c", 1.8)
+      pen.shape("M3 -3 H16 Q16 5 10 4 Q4 3 3 -3 Z", "#17120f")
     }
     :trainer => {
       pen.dot(8.0, -1.0, 1.8, ink)

@@ -76,9 +76,11 @@ pub fn Leg.remark_on(self, outcome: Outcome) -> Text {
 }
 
 // A practice walk with the school's nearest matches for each scene that she got wrong, as far as
-// they fit. Theo stands in for Amara, who is nearly his height.
+// they fit. A walk has one handler, whose stand-in comes to practice.
 pub fn rehearsal_of(decisions: [Decision]) -> Plan {
-  var rehearsal = Plan { partner: :theo }
+  require not decisions.is_empty()
+
+  var rehearsal = Plan { partner: decisions[0].scene.partner.stand_in() }
   for decision in decisions {
     if not outcome_of(decision).is_mistake { continue }
     for stop in nearest_stops(decision.scene) {
@@ -95,6 +97,7 @@ pub fn rehearsal_of(decisions: [Decision]) -> Plan {
 fn nearest_stops(scene: Scene) -> List<Stop> {
   stops = Prop.all.flat_map(prop => prop.sizes()
     .map(size => Stop { id: 0, prop, size, has_ducks: scene.has_ducks }))
-  least = stops.map(stop => difference(stop.scene(:theo), scene)).min()
-  stops.filter(stop => difference(stop.scene(:theo), scene) == least)
+  stand_in = scene.partner.stand_in()
+  least = stops.map(stop => difference(stop.scene(stand_in), scene)).min()
+  stops.filter(stop => difference(stop.scene(stand_in), scene) == least)
 }

@@ -2,6 +2,7 @@ import ./decision { decide }
 import ./memory { Choice, Lesson, Memory }
 import ./quirks { practice_scenes }
 import ./report { Report, report_on }
+import ./scene { Partner }
 import ./schooling { branch, curb, lake, puddle, school, schooled_in, with_ducks }
 
 fn sit_exam(education: [Scene]) -> List<Decision> {
@@ -70,4 +71,11 @@ test "one rehearsal of a mistake cures it, whatever else she has been taught" {
   expect decide(memory, scene).choice() == wrong
   school(edit memory, rehearsal_of([decide(memory, scene)]).scenes())
   expect decide(memory, scene).choice() != wrong
+}
+
+test "Pip rehearses for Wen, and Theo for Amara and Otis" {
+  (handler, volunteer) =
+    each((Partner.wen, Partner.pip), (Partner.amara, Partner.theo), (Partner.otis, Partner.theo))
+  missed = decide(Memory(), Scene { kind: :sign, size: 148, partner: handler })
+  expect rehearsal_of([missed]).scenes() == [branch(150, volunteer)]
 }

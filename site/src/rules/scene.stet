@@ -13,7 +13,7 @@ pub type Centimeters = Int where 0 <= it <= 250
 // What a scene's size is a measure of.
 pub type Measure = nothing | depth | drop | clearance
 
-// The first five can be laid out for practice. She meets the others only on graduation day.
+// The first five can be laid out for practice. She meets the others only at Graduation and at work.
 pub table Kind | label: Str   | measure: Measure {
   path         | "Clear path" | :nothing
   puddle       | "Puddle"     | :depth
@@ -27,11 +27,21 @@ pub table Kind | label: Str   | measure: Measure {
   bunting      | "Bunting"    | :clearance
 }
 
-// Pip and Theo volunteer for practice. Amara is the handler who will take her home.
+// Pip and Theo volunteer for practice. She graduates with Amara, and works for the last three.
 pub table Partner | label: Str | height: Centimeters {
   pip             | "Pip"      | 155
   theo            | "Theo"     | 190
   amara           | "Amara"    | 186
+  wen             | "Wen"      | 149
+  otis            | "Otis"     | 198
+}
+
+// The volunteer who's nearest in height, and so takes this partner's place at practice.
+pub fn Partner.stand_in(self) -> Partner {
+  match self {
+    :pip | :wen => :pip
+    :theo | :amara | :otis => :theo
+  }
 }
 
 pub data Scene {
