@@ -20,6 +20,10 @@ pub fn Prop.sizes(self) -> List<Centimeters> {
   sizes
 }
 
+pub fn Prop.comes_in(self, size: Centimeters) -> Bool {
+  @least <= size <= @most and (size - @least) % @step == 0
+}
+
 pub data Stop { key id: Int, prop: Prop, size: Centimeters, has_ducks: Bool }
 
 pub fn Stop.scene(self, partner: Partner) -> Scene {
