@@ -7,11 +7,13 @@ import ./mind { Mind }
 import ./name_tag { NameTag }
 import ./notebook
 import ./practice { Practice }
+import ./rules/career { Career }
 import ./rules/memory { Memory }
 import ./rules/plan { Plan, first_plan }
 import ./rules/walk { Walk }
 import ./speech { BrowserSpeech, Speech }
 import ./voice
+import ./work { Work }
 
 with Speech = BrowserSpeech {}
 
@@ -38,9 +40,14 @@ claim never uses Storage.set except [
   kennel.undo_forget,
   kennel.forget_everything,
   kennel.restyle,
+  kennel.graduate,
 ]
 
 claim before kennel.forget_everything() { dialog.confirm returned true }
+
+// Only the end of Graduation gives her a diploma, and only starting over takes it away.
+claim never uses Career.graduate except [graduation.grade_if_finished]
+claim never uses Career.for_next_puppy except [kennel.forget_everything]
 
 // Nothing speaks but the view that has the button to silence it.
 claim never uses Speech.say except [voice.Voice]
@@ -49,6 +56,7 @@ table Screen | label: Str {
   practice   | "Practice"
   mind       | "Her mind"
   graduation | "Graduation"
+  work | "At work"
 }
 
 var screen = Screen.practice
@@ -56,7 +64,7 @@ var listener = shortcuts.Listener()
 
 // Nobody can slip off to change her lessons in the middle of her graduation walk.
 live closed_screens: List<Int> = if graduation.is_underway {
-  [Int(Screen.practice), Int(Screen.mind)]
+  [Int(Screen.practice), Int(Screen.mind), Int(Screen.work)]
 } else {
   []
 }
@@ -81,7 +89,8 @@ action start_over() {
   is_sure = await dialog.confirm(
     "Erase her lessons?",
     detail: "She'll know only that forward means forward. "
-      + "Your layout, any walk and any report will go too.",
+      + "Your layout, any walk and any report will go too. "
+      + "So will her diploma and her working days.",
     accept: "Erase them",
     decline: "Keep them",
     is_destructive: true,
@@ -118,6 +127,7 @@ view Page() {
         :practice => <Practice/>
         :mind => <Mind/>
         :graduation => <Graduation on.rehearse={rehearse(value)}/>
+        :work => <Work/>
       }
     </tabs.Panel>
     <dialog.ConfirmDialog/>

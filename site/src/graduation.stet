@@ -21,6 +21,7 @@ var is_paused = false
 
 // She walks by the lessons that she set off with, though another tab may change her meanwhile.
 var memory_at_start = Memory()
+var generation_at_start = 0
 
 pub live is_underway = @outing is some(outing) and outing.phase != :finished
 
@@ -29,12 +30,20 @@ fn start() {
   @inspected = none
   @is_paused = false
   @memory_at_start = kennel.learned
+  @generation_at_start = kennel.career.generation
 }
 
 pub fn discard_report() { @outing = none }
 
 fn skip_to_report() {
   if edit @outing is some(outing) { outing.finish(@memory_at_start) }
+  grade_if_finished()
+}
+
+fn grade_if_finished() {
+  if @outing is some(outing) and outing.phase == :finished {
+    kennel.graduate(report_on(outing.decisions).grade(), @generation_at_start)
+  }
 }
 
 // These leave time to read the voice's advice, and then her answer.
@@ -50,6 +59,7 @@ task keep_walking {
   loop {
     await sleep(time_for(@outing?.phase else return))
     if edit @outing is some(outing) { outing.advance(@memory_at_start) }
+    grade_if_finished()
   }
 }
 

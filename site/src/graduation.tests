@@ -1,5 +1,5 @@
 import test_tabs { BrowserTab, css, open_tab, wait }
-import ./playing { expect_reasons, expect_tally, nearly_ready, open_with, saved_dog }
+import ./playing { expect_reasons, expect_tally, nearly_ready, open_with, saved_dog, saved_lessons }
 import ./rules/decision { decide }
 import ./rules/quirks { practice_scenes }
 import ./rules/schooling { branch, curb, lake, schooled_in }
@@ -159,8 +159,9 @@ fn reasons(tab: BrowserTab) -> Text {
 
 test "each stop in the report shows its own three lessons, and looking leaves her save alone" {
   tab = set_off(nearly_ready)
-  before = saved_dog(tab)
   tab.click("Skip to the report")
+  expect saved_lessons(tab) == schooled_in(nearly_ready).lessons
+  before = saved_dog(tab)
 
   // The shares were worked out apart from the program.
   for (stop, expected) in [

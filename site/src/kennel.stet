@@ -2,9 +2,17 @@
 import json { Json }
 import storage
 import ./art/dog { Coat }
+import ./rules/career { Career }
 import ./rules/memory { Erasure, Lesson, Memory }
+import ./rules/report { Grade }
 
-data Pupil { name: Text = "Juniper", coat: Coat = :yellow, memory: Memory = Memory() }
+data Pupil {
+  name: Text = "Juniper",
+  coat: Coat = :yellow,
+  memory: Memory = Memory(),
+  career: Career = Career(),
+}
+
 Pupil is Json
 
 live saved = storage.slot("dog", Pupil {})
@@ -12,6 +20,7 @@ live saved = storage.slot("dog", Pupil {})
 pub live name = @saved.value.name
 pub live coat = @saved.value.coat
 pub live learned = @saved.value.memory
+pub live career = @saved.value.career
 pub live is_unreadable = @saved.is_unreadable
 
 // The latest Forget, for as long as it can be undone.
@@ -42,9 +51,25 @@ pub fn undo_forget() {
   @saved.change(pupil => pupil.memory.undo(latest))
 }
 
+// A puppy who has never been saved has nothing to erase, and can't be the one who passed an exam.
+fn has_been_saved() -> Bool {
+  @saved.read_again()
+  @saved.found is not none
+}
+
+pub fn graduate(grade: Grade, generation: Int) {
+  if has_been_saved() {
+    @saved.change(pupil => pupil.career.graduate(grade, generation))
+  }
+}
+
 pub fn forget_everything() {
   @erasure = none
-  @saved.change(pupil => pupil.memory = Memory())
+  if not has_been_saved() { return }
+  @saved.change(pupil => {
+    pupil.memory = Memory()
+    pupil.career = pupil.career.for_next_puppy()
+  })
 }
 
 pub fn restyle(new_name: Text, new_coat: Coat) {

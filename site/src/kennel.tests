@@ -1,5 +1,5 @@
 import test_tabs { BrowserTab, open_blank_tab, open_tab, wait }
-import ./playing { saved_dog }
+import ./playing { saved_dog, start_over_in, walk_graduation }
 
 with test_tabs
 
@@ -22,7 +22,7 @@ fn correct_her_once(tab: BrowserTab) {
 test "every screen says that a save couldn't be read, until the new puppy is saved" {
   unreadable = each("woof", "", `{"memory":{"lessons":[]}}`)
   tab = open_on(unreadable)
-  for screen in ["Her mind", "Graduation", "Practice"] {
+  for screen in ["Her mind", "Graduation", "At work", "Practice"] {
     tab.click(screen)
     expect tab.is_visible(notice)
   }
@@ -50,6 +50,13 @@ test "the notice stays while there's no room to save the new puppy" {
   expect tab.is_visible(notice) and saved_dog(tab) == "woof"
 }
 
+test "neither failing Graduation nor starting over writes over a save that can't be read" {
+  tab = open_on("woof")
+  walk_graduation(tab)
+  start_over_in(tab)
+  expect tab.is_visible(notice) and saved_dog(tab) == "woof"
+}
+
 test "a first visit has no notice" {
   tab = open_on(none)
   expect tab.is_visible("Your dog, Juniper") and not tab.is_visible(notice)
@@ -66,5 +73,9 @@ test "a dog who was saved earlier opens unchanged, with no notice" {
   tab = open_on(earlier_save)
   tab.click("Her mind")
   expect tab.is_visible("Nope has 2 lessons") and tab.is_visible("Why she says no")
+  tab.click("At work")
+  expect tab.is_visible("Nope must graduate first")
   expect not tab.is_visible(notice) and saved_dog(tab) == earlier_save
+  tab.click("Your dog, Nope")
+  expect tab.value("Coat") == "black"
 }

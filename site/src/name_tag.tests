@@ -90,7 +90,8 @@ test "starting over says all that it takes, and takes none of it without a yes" 
   calls = tab.texts(css(".call"))
   for step in ["Your dog, Juniper", "Start over"] { tab.click(step) }
   expect tab.is_visible(
-    "She'll know only that forward means forward. Your layout, any walk and any report will go too."
+    "She'll know only that forward means forward. Your layout, any walk and any report will go too. "
+      + "So will her diploma and her working days."
   )
   tab.click("Keep them")
   expect saved_dog(tab) == before and tab.texts(css(".call")) == calls

@@ -1,6 +1,7 @@
 // Steps that the page tests share.
 import json { Json }
 import test_tabs { BrowserTab, css, open_blank_tab }
+import ./rules/career { Career }
 import ./rules/decision { Decision }
 import ./rules/memory { Lesson, Memory }
 import ./rules/scene { Scene }
@@ -10,15 +11,29 @@ import ./words
 // With these lessons, her one mistake on graduation day is to refuse the bunting.
 pub const nearly_ready: List<Scene> = [lake(40), puddle(8), curb(10), curb(40), branch(170, :theo)]
 
-pub fn save_of(lessons: Memory) -> Text { "\{\"memory\":{json.encode(lessons)}}" }
+// With no career, this is a save from before she could work.
+pub fn save_of(lessons: Memory, career: Career? = none) -> Text {
+  rest = if career is some(earned) { ",\"career\":{json.encode(earned)}" } else { "" }
+  "\{\"memory\":{json.encode(lessons)}{rest}}"
+}
 
 // Opens the page on a dog who already has these lessons. Few frames make for quick waits.
-pub fn open_with(lessons: Memory) -> BrowserTab {
+pub fn open_with(lessons: Memory, career: Career? = none) -> BrowserTab {
   tab = open_blank_tab()
-  tab.store(:local, "dog", save_of(lessons))
+  tab.store(:local, "dog", save_of(lessons, career))
   tab.visit("/")
   tab.set_frame_rate(2)
   tab
+}
+
+pub fn walk_graduation(tab: BrowserTab) {
+  tab.click("Graduation")
+  tab.click(if tab.is_visible("Walk it again") { "Walk it again" } else { "Hand over the harness" })
+  tab.click("Skip to the report")
+}
+
+pub fn start_over_in(tab: BrowserTab) {
+  for step in [css(".name-tag"), "Start over", "Erase them"] { tab.click(step) }
 }
 
 pub fn saved_dog(tab: BrowserTab) -> Text {
