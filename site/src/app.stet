@@ -56,7 +56,7 @@ table Screen | label: Str {
   practice   | "Practice"
   mind       | "Her mind"
   graduation | "Graduation"
-  work | "At work"
+  work       | "At work"
 }
 
 var screen = Screen.practice

@@ -1,6 +1,11 @@
-// What she has earned since school.
+// Her diploma, and the record of her working days.
 import json { Json }
-import ./report { Grade }
+import ./decision { Decision, decide }
+import ./memory { Memory }
+import ./report { Grade, Report, report_on }
+import ./workday { DayNumber, route_on }
+
+pub const reports_kept = 20
 
 pub type Diploma = pass | honors
 
@@ -8,8 +13,22 @@ pub type Career {
   // This counts the puppies before her, so that a walk can tell whether it's still hers.
   pub readonly generation: Int = 0,
   pub readonly diploma: Diploma? = none,
+  // Day 1 is first. A day's number is only its place here, so none can be skipped or repeated.
+  pub readonly days: List<Report> = [],
+  // These are the decisions of her latest days, in the same order.
+  recent: List<List<Decision>> = [],
 }
-  // Nothing that she does takes her diploma away, or lowers it.
+  claim @diploma is not none or @days.is_empty()
+  claim @recent.size == min(@days.size, reports_kept)
+  claim every decisions in @recent { not decisions.is_empty() }
+  // Nothing that she does changes a day's counts, or its reasons while it can be reopened.
+  claim every method { @days.starts_with(old @days) }
+  claim every method {
+    every day in 1..=(old @days).size {
+      @decisions_on(day) is none or @decisions_on(day) == (old self).decisions_on(day)
+    }
+  }
+  // Nor does anything take her diploma away, or lower it.
   claim every method {
     @generation == old @generation
       and (@diploma == old @diploma or old @diploma is none or @diploma == Diploma.honors)
@@ -21,7 +40,7 @@ pub Career is Json
 pub fn Career.new() -> Career { Career {} }
 
 pub fn Career.for_next_puppy(self) -> Career {
-  claim result.diploma is none and result.generation > @generation
+  claim result.diploma is none and result.days.is_empty() and result.generation > @generation
 
   Career { generation: @generation + 1 }
 }
@@ -39,5 +58,43 @@ pub fn Career.graduate(edit self, grade: Grade, generation: Int) {
     :honors => @diploma = Diploma.honors
     :pass => if @diploma is none { @diploma = Diploma.pass }
     :too_wary | :unsafe => {}
+  }
+}
+
+pub fn Career.next_day(self) -> DayNumber { @days.size + 1 }
+
+// Decides the whole of her next day, and records it. Returns false if she has no diploma.
+pub fn Career.work(edit self, memory: Memory) -> Bool {
+  spec made = route_on((old @days).size + 1).map(stop => decide(memory, stop))
+  claim result == (old @diploma is not none) and @diploma == old @diploma
+  claim if result { @days == old @days + [report_on(made)] } else { self == old self }
+  claim if result { @decisions_on(@days.size) == made }
+
+  if @diploma is none { return false }
+  decisions = route_on(@next_day()).map(stop => decide(memory, stop))
+  @days.push(report_on(decisions))
+  @recent.push(decisions)
+  if @recent.size > reports_kept { _ = @recent.remove(0) }
+  true
+}
+
+pub fn Career.can_reopen(self, day: Int) -> Bool {
+  claim result == (1 <= day <= @days.size and day > @days.size - 20)
+
+  @days.size - @recent.size < day <= @days.size
+}
+
+pub fn Career.decisions_on(self, day: Int) -> List<Decision>? {
+  claim (result is not none) == @can_reopen(day)
+
+  if not @can_reopen(day) { return none }
+  @recent[@recent.size - 1 - (@days.size - day)]
+}
+
+pub fn Career.totals(self) -> Report {
+  Report {
+    right_calls: @days.sum(day => day.right_calls),
+    missed_hazards: @days.sum(day => day.missed_hazards),
+    needless_refusals: @days.sum(day => day.needless_refusals),
   }
 }

@@ -1,3 +1,6 @@
+import ./memory { Lesson, puppy_school }
+import ./schooling { career_of, fully_schooled, lake, schooled_in }
+
 fn diploma_after(grades: List<Grade>) -> Diploma? {
   var career = Career()
   for grade in grades { career.graduate(grade, 0) }
@@ -20,4 +23,50 @@ test "a new puppy gets no diploma from the last one's walk, and can earn her own
   expect career.diploma is none
   career.graduate(:pass, 1)
   expect career.diploma == Diploma.pass
+}
+
+test "she can't work without a diploma" {
+  var career = Career()
+  expect not career.work(fully_schooled()) and career == Career()
+}
+
+test "the three counts are totaled apart" {
+  var career = career_of(Memory(), 2), wary = schooled_in([lake(80)])
+  _ = wary.forget(puppy_school)
+  expect career.work(wary)
+  expect career.totals() == Report { right_calls: 12, missed_hazards: 8, needless_refusals: 4 }
+}
+
+test "a schooled dog works 100 perfect days, of which the latest 20 reopen" {
+  career = career_of(fully_schooled(), 100)
+  expect career.totals() == Report { right_calls: 800, missed_hazards: 0, needless_refusals: 0 }
+  for day in 0..=101 {
+    expect (career.decisions_on(day) is not none) == (81 <= day <= 100)
+  }
+}
+
+test "each day keeps the reasons that it had, whatever she learns, and is read back as it was saved" (
+  lessons: [Lesson; 23],
+) {
+  var career = career_of(Memory(), 0), memory = Memory(), diary = List<List<Decision>>()
+  for index, lesson in lessons {
+    memory.teach(lesson)
+    expect career.work(memory)
+    diary.push(route_on(index + 1).map(stop => decide(memory, stop)))
+  }
+
+  expect json.try_decode<Career>(json.encode(career)) == career
+  expect career.days == diary.map(decisions => report_on(decisions))
+  for day in 4..=23 { expect career.decisions_on(day) == diary[day - 1] }
+}
+
+test "a saved record that doesn't hang together isn't read" {
+  day = `{"right_calls":8,"missed_hazards":0,"needless_refusals":0}`
+  expect json.try_decode<Career>(
+    each(
+      `{"diploma":"pass","days":[` + day + `],"recent":[]}`,
+      `{"diploma":"pass","days":[` + day + `],"recent":[[]]}`,
+      json.encode(career_of(Memory(), 1)).replace(`"diploma":"honors",`, ""),
+    )
+  ) is none
 }

@@ -1,5 +1,6 @@
 // How she makes up her mind. The lessons that a scene most resembles vote on it, and the closer a
 // lesson is, the harder it pulls.
+import json { Json }
 import ./memory { Choice, Lesson, Memory }
 import ./scene { Scene }
 import ./senses { difference }
@@ -15,6 +16,9 @@ pub data Reason { lesson: Lesson, pull: Pull }
 // has learned better. It stores no choice that could disagree with them.
 pub type Decision { pub readonly scene: Scene, pub readonly reasons: List<Reason> }
   claim 1 <= @reasons.size <= 3
+
+pub Reason is Json
+pub Decision is Json
 
 // The closest is first, and the newer of two that are equally close.
 fn recall(memory: Memory, scene: Scene) -> List<Lesson> {

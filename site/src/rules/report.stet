@@ -1,4 +1,5 @@
 // What comes of a decision, and how a walk's decisions are counted up.
+import json { Json }
 import ./decision { Decision }
 
 pub table Outcome  | label: Str         | is_mistake: Bool | walks_through: Bool | trainer_steps_in: Bool {
@@ -28,6 +29,7 @@ pub fn outcome_of(decision: Decision) -> Outcome {
 }
 
 pub data Report { right_calls: Int, missed_hazards: Int, needless_refusals: Int }
+pub Report is Json
 
 pub fn report_on(decisions: [Decision]) -> Report {
   claim result.missed_hazards == decisions.count(it => it.scene.is_hazard() and it.choice() == :go)

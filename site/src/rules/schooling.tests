@@ -1,5 +1,7 @@
 // Scenes and educations that the tests share.
+import ./career { Career }
 import ./memory { Lesson, Memory }
+import ./quirks { practice_scenes }
 import ./scene { Centimeters, Partner, Scene }
 
 pub fn puddle(depth: Centimeters) -> Scene { Scene { kind: :puddle, size: depth } }
@@ -26,4 +28,14 @@ pub fn schooled_in(scenes: [Scene]) -> Memory {
   var memory = Memory()
   school(edit memory, scenes)
   memory
+}
+
+pub fn fully_schooled() -> Memory { schooled_in(practice_scenes()) }
+
+// An honors graduate who has worked this many days with these lessons.
+pub fn career_of(memory: Memory, days: Int) -> Career {
+  var career = Career()
+  career.graduate(:honors, 0)
+  for _ in 0..days { expect career.work(memory) }
+  career
 }

@@ -1,5 +1,4 @@
 import ./decision { decide }
-import ./memory { Memory }
 import ./quirks { practice_scenes }
 import ./report { outcome_of }
 import ./route { route_scenes }
