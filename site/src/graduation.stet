@@ -14,6 +14,7 @@ import ./rules/walk { Phase, Walk }
 import ./stage { Stage }
 import ./trainers_notes { TrainersNotes }
 import ./voice { Voice }
+import ./watching { Watching, line_for, time_for }
 
 var outing: Walk? = none
 var inspected: Size? = none
@@ -46,13 +47,6 @@ fn grade_if_finished() {
   }
 }
 
-// These leave time to read the voice's advice, and then her answer.
-table time_for(phase: Phase) -> Duration {
-  :approaching          => 3500ms
-  :waiting              => 2900ms
-  :leaving or :finished => staging.leaving_time
-}
-
 task keep_walking {
   run while @is_underway and not @is_paused
 
@@ -65,12 +59,7 @@ task keep_walking {
 
 fn voice_line() -> Text {
   current = @outing else return "Good evening, Amara. Have you thought about the lake?"
-  if @inspected is some(position) { return legs[position].advice }
-  match (current.phase, current.decision()) {
-    (:finished, _) => "You have arrived, dry. Would you like directions to the lake?"
-    (:leaving, some(made)) => legs[current.position].remark_on(outcome_of(made))
-    else => legs[current.position].advice
-  }
+  line_for(current, legs, @inspected)
 }
 
 fn present_shot() -> Shot {
@@ -89,7 +78,11 @@ pub view Graduation(on.rehearse: Plan) {
       outing={outing}
       on.rehearse={on.rehearse(value)}
     />
-    some(outing) => <Watching outing={outing}/>
+    some(outing) => <Watching
+      outing={outing}
+      is_paused={edit @is_paused}
+      on.skip={skip_to_report()}
+    />
     none => <Briefing/>
   }
 }
@@ -114,26 +107,6 @@ view Briefing() {
       </p>
     </section>
     <TrainersNotes/>
-  </div>
-}
-
-view Watching(outing: Walk) {
-  <div class="desk">
-    <section class="panel">
-      <StopHeading outing={outing}/>
-      <Commentary decision={outing.decision()}/>
-      <Tally counts={report_on(outing.decisions)}/>
-      <footer>
-        <button on.click={@is_paused = not @is_paused}>
-          if @is_paused { "Resume" } else { "Pause" }
-        </button>
-        <button class="ghost" on.click={skip_to_report()}>"Skip to the report"</button>
-      </footer>
-    </section>
-    <Reasons
-      decision={outing.decision()}
-      waiting_text="She has never seen this before. What does it remind her of?"
-    />
   </div>
 }
 
