@@ -41,6 +41,7 @@ claim never uses Storage.set except [
   kennel.forget_everything,
   kennel.restyle,
   kennel.graduate,
+  kennel.begin_day,
 ]
 
 claim before kennel.forget_everything() { dialog.confirm returned true }
@@ -48,6 +49,9 @@ claim before kennel.forget_everything() { dialog.confirm returned true }
 // Only the end of Graduation gives her a diploma, and only starting over takes it away.
 claim never uses Career.graduate except [graduation.grade_if_finished]
 claim never uses Career.for_next_puppy except [kennel.forget_everything]
+
+// Only setting off adds a day to her record.
+claim never uses Career.work except [work.SetOffButton]
 
 // Nothing speaks but the view that has the button to silence it.
 claim never uses Speech.say except [voice.Voice]
@@ -62,12 +66,11 @@ table Screen | label: Str {
 var screen = Screen.practice
 var listener = shortcuts.Listener()
 
-// Nobody can slip off to change her lessons in the middle of her graduation walk.
-live closed_screens: List<Int> = if graduation.is_underway {
-  [Int(Screen.practice), Int(Screen.mind), Int(Screen.work)]
-} else {
-  []
-}
+// Nobody can slip off to change her lessons in the middle of Graduation or a day's work.
+live is_watching = graduation.is_underway or work.is_underway
+
+live closed_screens =
+  Screen.all.filter(other => @is_watching and other != @screen).map(other => Int(other))
 
 fn press(key: KeyEvent) {
   // A walk may be waiting behind another screen, where a stray key mustn't answer it.
@@ -115,7 +118,7 @@ view Page() {
       >
         view label(item) { {item.label} }
       </tabs.Tabs>
-      <NameTag is_disabled={graduation.is_underway} on.start_over={start_over()}/>
+      <NameTag is_disabled={@is_watching} on.start_over={start_over()}/>
     </header>
     if kennel.is_unreadable {
       <p class="alert warning unreadable" role="alert">
@@ -127,7 +130,7 @@ view Page() {
         :practice => <Practice/>
         :mind => <Mind/>
         :graduation => <Graduation on.rehearse={rehearse(value)}/>
-        :work => <Work/>
+        :work => <Work on.rehearse={rehearse(value)}/>
       }
     </tabs.Panel>
     <dialog.ConfirmDialog/>

@@ -63,6 +63,28 @@ pub fn graduate(grade: Grade, generation: Int) {
   }
 }
 
+// Her lessons and her career as they were just before a day's work.
+pub data Departure { memory: Memory = Memory(), career: Career = Career() }
+
+fn Pupil.set_off(edit self) -> Departure? {
+  // Working changes nothing but her career.
+  claim identical(self, Pupil { ..old self, career: @career })
+  claim if result is some(was) { was == Departure { memory: @memory, career: old @career } }
+
+  was = Departure { memory: @memory, career: @career }
+  if @career.work(@memory) { was } else { none }
+}
+
+// Saves the whole of the next day that no tab has taken. Returns none if she can't go.
+pub fn begin_day() -> Departure? {
+  was = try @saved.change(pupil => pupil.set_off())
+  if not @saved.has_failed { return was }
+
+  // The slot keeps a change that it couldn't save, and a reload would then dodge the day.
+  @saved.change(pupil => pupil.career = was.career)
+  none
+}
+
 pub fn forget_everything() {
   @erasure = none
   if not has_been_saved() { return }

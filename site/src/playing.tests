@@ -32,6 +32,17 @@ pub fn walk_graduation(tab: BrowserTab) {
   tab.click("Skip to the report")
 }
 
+pub fn open_at_work(lessons: Memory, career: Career) -> BrowserTab {
+  tab = open_with(lessons, career)
+  tab.click("At work")
+  tab
+}
+
+pub fn work_day(tab: BrowserTab, day: Int) {
+  tab.click("Set off on day {day}")
+  tab.click("Skip to the report")
+}
+
 pub fn start_over_in(tab: BrowserTab) {
   for step in [css(".name-tag"), "Start over", "Erase them"] { tab.click(step) }
 }

@@ -1,6 +1,7 @@
 import test_tabs { BrowserTab, css, wait }
-import ./playing { open_with }
+import ./playing { open_at_work, open_with }
 import ./rules/memory { Memory }
+import ./rules/schooling { career_of }
 
 // A line never ends by itself here, so whatever isn't cut off can still be heard.
 type Loudspeaker { heard: Text? = none }
@@ -60,4 +61,14 @@ test "wherever the player goes, all that's heard is the line beside a button tha
     shown = if tab.is_visible("Speak aloud") { some(tab.texts(css(".voice p"))[0]) } else { none }
     expect Speech.heard == shown
   }
+}
+
+test "NaviGator speaks at work too, until the player leaves" {
+  tab = open_at_work(Memory(), career_of(Memory(), 1))
+  tab.click("Speak aloud")
+  expect Speech.heard == "Good morning, Wen. The lake is open all day."
+  tab.click("Set off on day 2")
+  expect Speech.heard == "Branch ahead. Try it on tiptoe."
+  for step in ["Skip to the report", "Practice her mistakes"] { tab.click(step) }
+  expect Speech.heard is none
 }

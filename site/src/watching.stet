@@ -23,9 +23,11 @@ pub fn line_for(outing: Walk, legs: [Leg], inspected: Size?) -> Text {
   }
 }
 
-pub view Watching(outing: Walk, edit is_paused: Bool, on.skip) {
+// `children` goes above the stop's heading.
+pub view Watching(outing: Walk, edit is_paused: Bool, on.skip, children: view()) {
   <div class="desk">
     <section class="panel">
+      children()
       <StopHeading outing={outing}/>
       <Commentary decision={outing.decision()}/>
       <Tally counts={report_on(outing.decisions)}/>

@@ -1,19 +1,164 @@
 // Her working life. The player only watches, and nothing here teaches her.
-import ./art/staging { lone_shot }
-import ./kennel
+import icons { Icon }
+import ./art/staging { Shot, lone_shot }
+import ./kennel { Departure }
+import ./report_card { ReportCard, shot_for }
+import ./rules/advice { legs_on }
 import ./rules/career { Diploma }
+import ./rules/plan { Plan }
+import ./rules/report { Grade, report_on }
+import ./rules/route { rehearsal_of }
 import ./rules/scene { Scene }
+import ./rules/walk { Walk }
+import ./rules/workday { DayNumber, handler_on, route_on }
 import ./stage { Stage }
+import ./trainers_notes { TrainersNotes }
+import ./voice { Voice }
+import ./watching { Watching, line_for, time_for }
 
-pub view Work() {
-  <Stage shot={lone_shot(Scene { kind: :path, partner: :amara }, :posing)}/>
-  <div class="desk">
-    if kennel.career.diploma is some(diploma) {
-      <Certificate diploma={diploma}/>
-    } else {
-      <NotYet/>
+// This is the day that she's walking, or whose report is open.
+var outing: Walk? = none
+var day: DayNumber = 1
+var inspected: Size? = none
+var is_paused = false
+var was_kept_home = false
+
+// She walks by the lessons that decided the saved day, though another tab may change her meanwhile.
+var departure = Departure {}
+
+pub live is_underway = @outing is some(outing) and outing.phase != :finished
+live next_day = kennel.career.next_day()
+live can_work = kennel.career.diploma is not none
+
+fn set_off() {
+  begun = kennel.begin_day()
+  @was_kept_home = begun is none and @can_work
+  @departure = begun else return
+  @day = @departure.career.next_day()
+  @outing = Walk(route_on(@day))
+  @inspected = none
+  @is_paused = false
+}
+
+fn close_report() {
+  if not @is_underway { @outing = none }
+}
+
+fn skip_to_report() {
+  if edit @outing is some(outing) { outing.finish(@departure.memory) }
+}
+
+task keep_walking {
+  run while @is_underway and not @is_paused
+
+  loop {
+    await sleep(time_for(@outing?.phase else return))
+    if edit @outing is some(outing) { outing.advance(@departure.memory) }
+  }
+}
+
+// Starting over takes an open report along with the record, whichever tab does it.
+task drop_erased_report {
+  restart on kennel.career.generation
+
+  close_report()
+}
+
+fn voice_line() -> Text {
+  current =
+    @outing else return "Good morning, {handler_on(@next_day).label}. The lake is open all day."
+  line_for(current, legs_on(@day, current.stops), @inspected)
+}
+
+fn present_shot() -> Shot {
+  current =
+    @outing else return lone_shot(Scene { kind: :path, partner: handler_on(@next_day) }, :posing)
+  shot_for(current, @inspected)
+}
+
+fn title_of(number: DayNumber) -> Text { "Day {number} with {handler_on(number).label}" }
+
+pub view Work(on.rehearse: Plan) {
+  <Stage shot={present_shot()}>
+    if @can_work or @outing is not none { <Voice line={voice_line()}/> }
+  </Stage>
+  if @was_kept_home and @can_work {
+    <p class="alert warning" role="alert">"The day couldn't be saved, so she hasn't set off."</p>
+  }
+  match @outing {
+    some(outing) if outing.phase == :finished => <Results
+      outing={outing}
+      on.rehearse={on.rehearse(value)}
+    />
+    some(outing) => <Watching
+      outing={outing}
+      is_paused={edit @is_paused}
+      on.skip={skip_to_report()}
+    >
+      <small class="muted">{title_of(@day)}</small>
+    </Watching>
+    none => <div class="desk">
+      if @can_work { <Briefing/> } else { <NotYet/> }
+      <TrainersNotes/>
+    </div>
+  }
+  if kennel.career.diploma is some(diploma) {
+    <div class="desk"><Certificate diploma={diploma}/></div>
+  }
+}
+
+view Briefing() {
+  handler = handler_on(@next_day)
+
+  <section class="panel">
+    <header><h2>{title_of(@next_day)}</h2><SetOffButton/></header>
+    <p>
+      "{handler.label} is {handler.height} cm tall, and is relying on {kennel.name} at eight stops. "
+      "You can only watch, and the trainer will be right behind them."
+    </p>
+    <p>"A day is walked only once, and goes in her record as she sets off."</p>
+  </section>
+}
+
+view SetOffButton() {
+  <button class="primary" on.click={set_off()}>
+    <Icon name={icons.paw_print}/>"Set off on day {@next_day}"
+  </button>
+}
+
+view Results(outing: Walk, on.rehearse: Plan) {
+  live grade = report_on(outing.decisions).grade()
+
+  fn rehearse() {
+    on.rehearse(rehearsal_of(outing.decisions))
+    close_report()
+  }
+
+  <ReportCard title={title_of(@day)} outing={outing} inspected={edit @inspected}>
+    view buttons() {
+      <button class="ghost" on.click={close_report()}>"Close the report"</button>
+      if @grade != :honors {
+        <button on.click={rehearse()}>"Practice her mistakes"</button>
+      }
+      if @can_work { <SetOffButton/> }
     }
-  </div>
+    <Verdict grade={@grade}/>
+  </ReportCard>
+}
+
+view Verdict(grade: Grade) {
+  handler = handler_on(@day).label
+  (title, remark) = match grade {
+    :honors => ("A good day", "She got {handler} home without a single mistake.")
+    :pass => ("A good day", "She kept {handler} safe, with just one detour.")
+    :too_wary => ("Safe, but very late", "{handler} needs a dog who sometimes says yes.")
+    :unsafe => ("A close shave", "{handler} is fine, but only thanks to the trainer.")
+  }
+
+  <section class="panel verdict">
+    <h2 class="headline">{title}</h2>
+    <p>{remark}</p>
+  </section>
 }
 
 view NotYet() {

@@ -1,9 +1,15 @@
 import test_tabs { BrowserTab, css, open_tab, wait }
-import ./playing { nearly_ready, open_with, save_of, saved_dog, start_over_in, walk_graduation }
+import ./playing {
+  expect_reasons, expect_tally, nearly_ready, open_at_work, open_with, save_of, saved_lessons,
+  work_day, saved_dog, start_over_in, walk_graduation,
+}
 import ./rules/career { Career }
+import ./rules/decision { decide }
 import ./rules/memory { Memory }
 import ./rules/quirks { practice_scenes }
-import ./rules/schooling { branch, curb, schooled_in }
+import ./rules/report { outcome_of }
+import ./rules/schooling { branch, career_of, curb, fully_schooled, lake, schooled_in }
+import ./words
 
 with test_tabs
 
@@ -93,4 +99,113 @@ test "a later puppy can earn her own diploma" {
   tab = open_with(schooled_in(nearly_ready), Career().for_next_puppy())
   walk_graduation(tab)
   expect diploma_in(tab) == "Diploma"
+}
+
+fn on_her_first_day(lessons: Memory) -> BrowserTab { open_at_work(lessons, career_of(lessons, 0)) }
+
+test "a day plays out by itself, with each stop's advice and reasons, and teaches her nothing" {
+  set_time_limit(120s)
+  lessons = schooled_in([lake(80)])
+  decisions = route_on(1).map(stop => decide(lessons, stop))
+  tab = on_her_first_day(lessons)
+  tab.double_click("Set off on day 1")
+  saved = saved_dog(tab)
+  wait(1s)
+  for position, leg in legs_on(1, route_on(1)) {
+    expect tab.name_of(css(".stage canvas")) == words.describe(leg.scene)
+    expect tab.is_visible(leg.advice) and tab.count(css(".reason")) == 0
+    expect_tally(tab, decisions[..position])
+    wait(4s)
+    expect_reasons(tab, decisions[position])
+    expect_tally(tab, decisions[..position + 1])
+    tab.press("c")
+    wait(3s)
+    expect tab.is_visible(leg.remark_on(outcome_of(decisions[position])))
+    wait(2500ms)
+  }
+
+  // She refuses all three waters, of which one is a puddle, and nothing else.
+  expect tab.texts(css(".tally dd")) == ["5", "2", "1"] and tab.is_visible("A close shave")
+  expect saved_dog(tab) == saved and saved_lessons(tab) == lessons.lessons
+}
+
+test "a pause holds the day, and the other screens are closed until it ends" {
+  tab = on_her_first_day(Memory())
+  others: List<Text> = ["Practice", "Her mind", "Graduation", "Your dog, Juniper"]
+  tab.click("Set off on day 1")
+  wait(4s)
+  tab.click("Pause")
+  wait(20s)
+  expect tab.is_visible("Stop 1 of 8: Open water") and tab.is_visible("Day 1 with Amara")
+  expect tab.is_visible("Juniper says OK, and the trainer steps in.")
+  expect others.all(other => tab.is_disabled(other))
+  tab.click("Resume")
+  wait(7s)
+  expect tab.is_visible("Stop 2 of 8: Curb")
+  for step in ["Pause", "Skip to the report"] { tab.click(step) }
+  expect others.all(other => tab.is_enabled(other))
+  tab.click("Set off on day 2")
+  expect tab.is_visible("Pause") and tab.is_visible("Day 2 with Wen")
+}
+
+test "two tabs walk different days at once, each by the lessons that she set off with" {
+  (first, second) = (on_her_first_day(schooled_in([lake(80)])), another_tab())
+  expect second.is_visible("Set off on day 1")
+  first.click("Set off on day 1")
+  for step in ["Her mind", "Forget Open water, 80 cm deep", "At work", "Set off on day 2"] {
+    second.click(step)
+  }
+
+  for tab in [second, first] { tab.click("Skip to the report") }
+  expect first.is_visible("Day 1 with Amara") and first.texts(css(".tally dd")) == ["5", "2", "1"]
+  expect second.is_visible("Day 2 with Wen") and second.texts(css(".tally dd")) == ["4", "4", "0"]
+  expect first.is_visible("Set off on day 3") and second.is_visible("Set off on day 3")
+}
+
+test "a tab that hasn't heard that its day was taken gets the next one" {
+  tab = on_her_first_day(Memory())
+  tab.store(:local, "dog", save_of(fully_schooled(), career_of(Memory(), 1)), is_heard: false)
+  work_day(tab, 1)
+  expect tab.is_visible("Day 2 with Wen") and tab.texts(css(".tally dd")) == ["8", "0", "0"]
+  expect tab.is_visible("A good day") and not tab.is_visible("Practice her mistakes")
+}
+
+const kept_home = "The day couldn't be saved, so she hasn't set off."
+
+test "a tab that hasn't heard of the new puppy can't send her to work" {
+  tab = on_her_first_day(fully_schooled())
+  puppy = save_of(Memory(), Career().for_next_puppy())
+  tab.store(:local, "dog", puppy, is_heard: false)
+  tab.click("Set off on day 1")
+  expect tab.is_visible(not_yet) and not tab.is_visible(kept_home) and saved_dog(tab) == puppy
+}
+
+test "she doesn't set off on a day that can't be saved" {
+  tab = on_her_first_day(Memory())
+  before = saved_dog(tab)
+  tab.set_storage_full(true)
+  for _ in 0..2 { tab.click("Set off on day 1") }
+  expect tab.is_visible(kept_home) and saved_dog(tab) == before
+  tab.set_storage_full(false)
+  work_day(tab, 1)
+  expect tab.is_visible("Day 1 with Amara") and not tab.is_visible(kept_home)
+  expect another_tab().is_visible("Set off on day 2")
+}
+
+test "a day goes on after another tab starts over, and leaves the new puppy nothing" {
+  tab = on_her_first_day(fully_schooled())
+  tab.click("Set off on day 1")
+  start_over_in(another_tab())
+  puppy = saved_dog(tab)
+  tab.click("Skip to the report")
+  expect tab.texts(css(".tally dd")) == ["8", "0", "0"] and tab.count(css(".panel .primary")) == 0
+  tab.click("Close the report")
+  expect diploma_in(tab) is none and saved_dog(tab) == puppy
+}
+
+test "starting over in either tab closes a day's report" {
+  tab = on_her_first_day(Memory())
+  work_day(tab, 1)
+  start_over_in(if each(true, false) { tab } else { another_tab() })
+  expect diploma_in(tab) is none and not tab.is_visible("Day 1 with Amara")
 }
