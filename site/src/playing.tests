@@ -1,6 +1,6 @@
 // Steps that the page tests share.
 import json { Json }
-import test_tabs { BrowserTab, css, open_blank_tab }
+import test_tabs { BrowserTab, css, open_blank_tab, open_tab }
 import ./rules/career { Career }
 import ./rules/decision { Decision }
 import ./rules/memory { Lesson, Memory }
@@ -34,6 +34,13 @@ pub fn walk_graduation(tab: BrowserTab) {
 
 pub fn open_at_work(lessons: Memory, career: Career) -> BrowserTab {
   tab = open_with(lessons, career)
+  tab.click("At work")
+  tab
+}
+
+pub fn another_tab() -> BrowserTab {
+  tab = open_tab("/")
+  tab.set_frame_rate(2)
   tab.click("At work")
   tab
 }
@@ -74,9 +81,11 @@ pub fn expect_reasons(tab: BrowserTab, made: Decision) {
   })
 }
 
+// Her record has a tally too.
+pub fn walk_tally(tab: BrowserTab) -> List<Text> { tab.texts(css(".panel:not(.record) .tally dd")) }
+
 pub fn expect_tally(tab: BrowserTab, decisions: [Decision]) {
   missed = decisions.count(made => made.scene.is_hazard() and made.choice() == :go)
   needless = decisions.count(made => not made.scene.is_hazard() and made.choice() == :refuse)
-  expect tab.texts(css(".tally dd"))
-    == ["{decisions.size - missed - needless}", "{missed}", "{needless}"]
+  expect walk_tally(tab) == ["{decisions.size - missed - needless}", "{missed}", "{needless}"]
 }

@@ -2,6 +2,7 @@
 import icons { Icon }
 import ./art/staging { Shot, lone_shot }
 import ./kennel { Departure }
+import ./record { Record }
 import ./report_card { ReportCard, shot_for }
 import ./rules/advice { legs_on }
 import ./rules/career { Diploma }
@@ -30,12 +31,28 @@ pub live is_underway = @outing is some(outing) and outing.phase != :finished
 live next_day = kennel.career.next_day()
 live can_work = kennel.career.diploma is not none
 
+// The day is saved already, so until she's home this tab shows her career without it.
+live career_so_far = if @is_underway and @departure.career.generation == kennel.career.generation {
+  @departure.career
+} else {
+  kennel.career
+}
+
 fn set_off() {
   begun = kennel.begin_day()
   @was_kept_home = begun is none and @can_work
   @departure = begun else return
-  @day = @departure.career.next_day()
-  @outing = Walk(route_on(@day))
+  today = @departure.career.next_day()
+  show(today, Walk(route_on(today)))
+}
+
+fn reopen(number: DayNumber) {
+  if kennel.career.decisions_on(number) is some(made) { show(number, Walk.recalled(made)) }
+}
+
+fn show(number: DayNumber, take shown: Walk) {
+  @day = number
+  @outing = shown
   @inspected = none
   @is_paused = false
 }
@@ -87,6 +104,7 @@ pub view Work(on.rehearse: Plan) {
   }
   match @outing {
     some(outing) if outing.phase == :finished => <Results
+      key={@day}
       outing={outing}
       on.rehearse={on.rehearse(value)}
     />
@@ -102,8 +120,11 @@ pub view Work(on.rehearse: Plan) {
       <TrainersNotes/>
     </div>
   }
-  if kennel.career.diploma is some(diploma) {
-    <div class="desk"><Certificate diploma={diploma}/></div>
+  if @career_so_far.diploma is some(diploma) {
+    <div class="desk">
+      <Record history={@career_so_far} is_disabled={@is_underway} on.reopen={reopen(value)}/>
+      <Certificate diploma={diploma}/>
+    </div>
   }
 }
 

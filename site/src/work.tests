@@ -1,7 +1,7 @@
 import test_tabs { BrowserTab, css, open_tab, wait }
 import ./playing {
-  expect_reasons, expect_tally, nearly_ready, open_at_work, open_with, save_of, saved_lessons,
-  work_day, saved_dog, start_over_in, walk_graduation,
+  another_tab, walk_tally, expect_reasons, expect_tally, nearly_ready, open_at_work, open_with,
+  save_of, saved_lessons, work_day, saved_dog, start_over_in, walk_graduation,
 }
 import ./rules/career { Career }
 import ./rules/decision { decide }
@@ -14,13 +14,6 @@ import ./words
 with test_tabs
 
 const not_yet = "Juniper must graduate first"
-
-fn another_tab() -> BrowserTab {
-  tab = open_tab("/")
-  tab.set_frame_rate(2)
-  tab.click("At work")
-  tab
-}
 
 fn diploma_in(tab: BrowserTab) -> Text? {
   tab.click("At work")
@@ -125,7 +118,7 @@ test "a day plays out by itself, with each stop's advice and reasons, and teache
   }
 
   // She refuses all three waters, of which one is a puddle, and nothing else.
-  expect tab.texts(css(".tally dd")) == ["5", "2", "1"] and tab.is_visible("A close shave")
+  expect walk_tally(tab) == ["5", "2", "1"] and tab.is_visible("A close shave")
   expect saved_dog(tab) == saved and saved_lessons(tab) == lessons.lessons
 }
 
@@ -157,8 +150,8 @@ test "two tabs walk different days at once, each by the lessons that she set off
   }
 
   for tab in [second, first] { tab.click("Skip to the report") }
-  expect first.is_visible("Day 1 with Amara") and first.texts(css(".tally dd")) == ["5", "2", "1"]
-  expect second.is_visible("Day 2 with Wen") and second.texts(css(".tally dd")) == ["4", "4", "0"]
+  expect first.is_visible("Day 1 with Amara") and walk_tally(first) == ["5", "2", "1"]
+  expect second.is_visible("Day 2 with Wen") and walk_tally(second) == ["4", "4", "0"]
   expect first.is_visible("Set off on day 3") and second.is_visible("Set off on day 3")
 }
 
@@ -166,7 +159,7 @@ test "a tab that hasn't heard that its day was taken gets the next one" {
   tab = on_her_first_day(Memory())
   tab.store(:local, "dog", save_of(fully_schooled(), career_of(Memory(), 1)), is_heard: false)
   work_day(tab, 1)
-  expect tab.is_visible("Day 2 with Wen") and tab.texts(css(".tally dd")) == ["8", "0", "0"]
+  expect tab.is_visible("Day 2 with Wen") and walk_tally(tab) == ["8", "0", "0"]
   expect tab.is_visible("A good day") and not tab.is_visible("Practice her mistakes")
 }
 
@@ -198,7 +191,7 @@ test "a day goes on after another tab starts over, and leaves the new puppy noth
   start_over_in(another_tab())
   puppy = saved_dog(tab)
   tab.click("Skip to the report")
-  expect tab.texts(css(".tally dd")) == ["8", "0", "0"] and tab.count(css(".panel .primary")) == 0
+  expect walk_tally(tab) == ["8", "0", "0"] and tab.count(css(".panel .primary")) == 0
   tab.click("Close the report")
   expect diploma_in(tab) is none and saved_dog(tab) == puppy
 }

@@ -30,6 +30,19 @@ pub fn Walk.new(take stops: List<Scene>) -> Walk {
   Walk { stops }
 }
 
+// A walk that's over, made again from the decisions that were kept.
+pub fn Walk.recalled(decisions: [Decision]) -> Walk {
+  require not decisions.is_empty()
+  claim result.decisions == decisions and result.phase == :finished
+
+  Walk {
+    stops: decisions.map(made => made.scene),
+    position: decisions.size - 1,
+    phase: :finished,
+    decisions,
+  }
+}
+
 pub fn Walk.scene(self) -> Scene { @stops[@position] }
 
 // Her decision at the present stop, which is none until she gets there.

@@ -36,3 +36,9 @@ test "a finished walk stays finished" {
   walk.advance(Memory())
   expect walk.answer(:praise) is none and walk == finished
 }
+
+test "a walk that's recalled from its decisions is just as it was when it finished" {
+  var walk = Walk([lake(90), puddle(8)])
+  walk.finish(schooled_in([lake(60)]))
+  expect Walk.recalled(walk.decisions) == walk
+}

@@ -1,0 +1,1 @@
+.record { --background: var(--paper); }
