@@ -66,7 +66,11 @@ fn present_shot() -> Shot {
   current = @outing else return lone_shot(Scene { kind: :path, partner: :amara }, :posing)
   shot = shot_for(current, @inspected)
   has_passed = report_on(current.decisions).grade() is :honors | :pass
-  if shot.beat == :finished and has_passed { Shot { ..shot, beat: :celebrating } } else { shot }
+  if shot.beat == :finished and has_passed {
+    Shot { ..shot, beat: :celebrating(:diploma) }
+  } else {
+    shot
+  }
 }
 
 pub view Graduation(on.rehearse: Plan) {

@@ -21,6 +21,7 @@ pub live name = @saved.value.name
 pub live coat = @saved.value.coat
 pub live learned = @saved.value.memory
 pub live career = @saved.value.career
+pub live has_gold_harness = @career.has_gold_harness()
 pub live is_unreadable = @saved.is_unreadable
 
 // The latest Forget, for as long as it can be undone.

@@ -2,7 +2,7 @@
 import fields
 import extra/data_table
 import ./report_card { Tally }
-import ./rules/career { Career, reports_kept }
+import ./rules/career { Career, reports_kept, run_for_gold }
 import ./rules/workday { DayNumber, handler_on }
 
 data Entry {
@@ -42,7 +42,20 @@ pub view Record(history: Career, is_disabled: Bool, on.reopen: DayNumber) {
   live days = data_table.table(@entries, entry => "{entry.day}", @columns, is_paged: false)
 
   <section class="panel record">
-    <header><h2>"Her record"</h2></header>
+    <header>
+      <h2>"Her record"</h2>
+      <strong class="run">
+        "Present run: {history.present_run().with_noun("good day", "good days")}"
+      </strong>
+    </header>
+    <p>
+      "A good day has no missed hazard, and at most one needless refusal. "
+      if history.gold_day() is some(day) {
+        "She earned her gold harness on day {day}."
+      } else {
+        "A run of {run_for_gold} earns a gold harness."
+      }
+    </p>
     <Tally counts={history.totals()}/>
     <data_table.Table
       table={@days}

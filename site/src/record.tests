@@ -1,6 +1,6 @@
 import test_tabs { BrowserTab, css, wait }
 import ./playing {
-  another_tab, expect_reasons, open_at_work, saved_dog, saved_lessons, start_over_in,
+  another_tab, expect_reasons, open_at_work, save_of, saved_dog, saved_lessons, start_over_in,
   walk_graduation, work_day,
 }
 import ./rules/decision { decide }
@@ -134,4 +134,24 @@ test "starting over erases the record in every tab, even one where she's out wal
   start_over_in(other)
   for either in [tab, other] { expect either.count(css(".record, .diploma")) == 0 }
   expect not saved_dog(tab).contains("right_calls")
+}
+
+test "the record shows her present run, and only the day that earns the harness celebrates it" {
+  set_time_limit(120s)
+  var history = career_of(Memory(), 0)
+  tab = open_at_work(Memory(), history)
+  for index, run in [
+    "1 good day", "2 good days", "0 good days", "1 good day", "2 good days", "3 good days",
+    "0 good days",
+  ] {
+    (day, lessons) = (index + 1, if index is 2 | 6 { Memory() } else { fully_schooled() })
+    tab.store(:local, "dog", save_of(lessons, history))
+    work_day(tab, day)
+    expect history.work(lessons) and tab.texts(css(".run")) == ["Present run: {run}"]
+    expect tab.is_visible("Juniper earns the gold harness") == (day == 6)
+    expect tab.has_text(css(".record"), "She earned her gold harness on day 6.") == (day >= 6)
+  }
+
+  tab.click("Reopen day 6")
+  expect tab.is_visible("Juniper earns the gold harness")
 }

@@ -7,7 +7,13 @@ import ./art/staging { Shot }
 import ./kennel
 import ./words
 
-pub view Stage(shot: Shot, weather: Weather = :morning, children: view()) {
+// `hides_gold` keeps a harness secret while she's still on the walk that earns it.
+pub view Stage(
+  shot: Shot,
+  weather: Weather = :morning,
+  hides_gold: Bool = false,
+  children: view(),
+) {
   fn animate(canvas: HTMLCanvasElement) {
     var cue = (shot.position, shot.beat), focus = focus_for(shot, 0.0)
     var last_frame = await Window.next_frame() / 1000.0
@@ -24,7 +30,8 @@ pub view Stage(shot: Shot, weather: Weather = :morning, children: view()) {
       last_frame = now
 
       pen = pen_for(canvas) else continue
-      frame = Frame { shot, coat: kennel.coat, weather, seconds, elapsed, focus }
+      has_gold_harness = kennel.has_gold_harness and not hides_gold
+      frame = Frame { shot, coat: kennel.coat, has_gold_harness, weather, seconds, elapsed, focus }
       frame.draw(pen, F64(canvas.client_width), F64(canvas.client_height))
     }
   }
@@ -33,7 +40,7 @@ pub view Stage(shot: Shot, weather: Weather = :morning, children: view()) {
     <canvas
       role="img"
       aria-label={
-        if shot.beat is :finished | :celebrating {
+        if shot.beat is :finished | :celebrating(_) {
           "The end of the walk"
         } else {
           words.describe(shot.scene())

@@ -1,8 +1,8 @@
 import test_tabs { BrowserTab, TestColor, css, wait }
-import ./playing { nearly_ready, open_with }
+import ./playing { nearly_ready, open_at_work, open_with, start_over_in, work_day }
 import ./rules/quirks { practice_scenes }
 import ./rules/scene { Partner, Scene }
-import ./rules/schooling { curb, lake, schooled_in }
+import ./rules/schooling { career_of, curb, fully_schooled, lake, schooled_in }
 
 with test_tabs
 
@@ -13,6 +13,10 @@ const leaves = TestColor { r: 0x3f, g: 0x8a, b: 0x55, a: 255 }
 const pips_hair = TestColor { r: 0xc8, g: 0x62, b: 0x2c, a: 255 }
 const amaras_hair = TestColor { r: 0x24, g: 0x1b, b: 0x1a, a: 255 }
 const theos_hair = TestColor { r: 0x3b, g: 0x2c, b: 0x25, a: 255 }
+const wens_hair = TestColor { r: 0x1c, g: 0x22, b: 0x30, a: 255 }
+const otiss_hair = TestColor { r: 0xe8, g: 0xe6, b: 0xe1, a: 255 }
+const red_harness = TestColor { r: 0xcf, g: 0x44, b: 0x36, a: 255 }
+const gold_harness = TestColor { r: 0xff, g: 0xd2, b: 0x1f, a: 255 }
 const yellow_fur = TestColor { r: 0xe9, g: 0xb4, b: 0x65, a: 255 }
 const black_fur = TestColor { r: 0x45, g: 0x43, b: 0x4d, a: 255 }
 const roadbed = TestColor { r: 0x50, g: 0x52, b: 0x5b, a: 255 }
@@ -206,4 +210,46 @@ test "a finished walk ends under the banner" {
   expect tab.is_visible("How the walk went") and color_at(tab, -150.0, 268.0) == banner
   for step in ["Graduation", "Hand over the harness", "Skip to the report"] { tab.click(step) }
   expect color_at(tab, -150.0, 268.0) == banner
+}
+
+test "each of her handlers is drawn in their own colors, at their own height" {
+  (days, hair, along, height) =
+    each((0, amaras_hair, -219.0, 186), (1, wens_hair, -210.0, 149), (2, otiss_hair, -210.0, 198))
+  tab = open_at_work(schooled_in([]), career_of(schooled_in([]), days))
+  wait(1500ms)
+  expect (top_of(tab, hair, along) - height).abs() <= 3
+}
+
+fn harness_in(tab: BrowserTab) -> TestColor { color_at(tab, -139.5, 35.0) }
+
+test "her harness turns gold as her third good day ends, and not as it starts" {
+  set_time_limit(120s)
+  tab = open_at_work(fully_schooled(), career_of(fully_schooled(), 2))
+  for step in ["Set off on day 3", "Pause"] { tab.click(step) }
+  wait(2s)
+  expect harness_in(tab) == red_harness and tab.is_visible("Present run: 2 good days")
+  tab.click("Skip to the report")
+  expect harness_in(tab) == gold_harness and color_now(tab, -112.0, 101.0) != mortarboard
+  for step in ["Set off on day 4", "Pause"] { tab.click(step) }
+  wait(2s)
+  expect harness_in(tab) == gold_harness
+}
+
+test "she wears gold on every screen, after a bad day and a reload too, until she starts over" {
+  set_time_limit(120s)
+  tab = open_at_work(schooled_in([lake(80)]), career_of(fully_schooled(), 3))
+  work_day(tab, 4)
+  tab.reload()
+  tab.set_frame_rate(2)
+
+  // In her mind she's sitting, at a puddle.
+  tab.click("Her mind")
+  expect color_at(tab, -141.0, 31.0) == gold_harness
+  for screen in ["At work", "Graduation", "Practice"] {
+    tab.click(screen)
+    expect harness_in(tab) == gold_harness
+  }
+
+  start_over_in(tab)
+  expect harness_in(tab) == red_harness
 }

@@ -38,6 +38,10 @@ live career_so_far = if @is_underway and @departure.career.generation == kennel.
   kennel.career
 }
 
+// A walk that another tab has erased may share its number with the new puppy's gold day.
+live is_gold_day =
+  @career_so_far.gold_day() == @day and @career_so_far.decisions_on(@day) == @outing?.decisions
+
 fn set_off() {
   begun = kennel.begin_day()
   @was_kept_home = begun is none and @can_work
@@ -90,13 +94,18 @@ fn voice_line() -> Text {
 fn present_shot() -> Shot {
   current =
     @outing else return lone_shot(Scene { kind: :path, partner: handler_on(@next_day) }, :posing)
-  shot_for(current, @inspected)
+  shot = shot_for(current, @inspected)
+  if shot.beat == :finished and @is_gold_day {
+    Shot { ..shot, beat: :celebrating(:gold_harness) }
+  } else {
+    shot
+  }
 }
 
 fn title_of(number: DayNumber) -> Text { "Day {number} with {handler_on(number).label}" }
 
 pub view Work(on.rehearse: Plan) {
-  <Stage shot={present_shot()}>
+  <Stage shot={present_shot()} hides_gold={not @career_so_far.has_gold_harness()}>
     if @can_work or @outing is not none { <Voice line={voice_line()}/> }
   </Stage>
   if @was_kept_home and @can_work {
@@ -163,7 +172,7 @@ view Results(outing: Walk, on.rehearse: Plan) {
       }
       if @can_work { <SetOffButton/> }
     }
-    <Verdict grade={@grade}/>
+    if @is_gold_day { <Celebration/> } else { <Verdict grade={@grade}/> }
   </ReportCard>
 }
 
@@ -179,6 +188,13 @@ view Verdict(grade: Grade) {
   <section class="panel verdict">
     <h2 class="headline">{title}</h2>
     <p>{remark}</p>
+  </section>
+}
+
+view Celebration() {
+  <section class="panel verdict celebration">
+    <h2 class="headline">"{kennel.name} earns the gold harness"</h2>
+    <p>"That's three good days in a row, and it's hers to keep."</p>
   </section>
 }
 

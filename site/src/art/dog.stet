@@ -27,9 +27,11 @@ pub data Dog {
   stride: F64 = 0.0,
   pace: F64 = 0.0,
   has_graduated: Bool = false,
+  has_gold_harness: Bool = false,
 }
 
 const harness_red = "#cf4436"
+const harness_gold = "#ffd21f"
 
 pub fn Dog.draw(self, pen: Pen, seconds: F64) {
   pen.oval(2.0, 1.0, 48.0, 6.0, "#00000020")
@@ -51,8 +53,7 @@ fn Dog.draw_standing(self, pen: Pen, seconds: F64) {
     "M-40 -48 Q-40 -64 -20 -63 L14 -64 L28 -82 L46 -68 Q42 -30 18 -28 Q0 -28 -16 -34 Q-40 -22 -40 -48 Z",
     @coat.fur,
   )
-  pen.line("M9 -63 L11 -30 M10 -48 Q26 -44 40 -50", harness_red, 6.5)
-  pen.dot(10.0, -48.0, 3.0, "#ffe9a8")
+  @draw_harness(pen, "M9 -63 L11 -30 M10 -48 Q26 -44 40 -50", 10.0, -48.0)
   pen.at(
     39.0,
     -78.0 + (@stride * 2.0).sin() * @pace * 1.2,
@@ -71,9 +72,20 @@ fn Dog.draw_sitting(self, pen: Pen, seconds: F64) {
   )
   pen.line("M15 -42 L17 -4 h5 M-14 -4 H4", @coat.fur, 10.0)
   pen.line("M-16 -30 Q2 -28 -2 -10", @coat.shade, 2.2)
-  pen.line("M-8 -52 L12 -27 M1 -41 Q16 -44 28 -54", harness_red, 6.5)
-  pen.dot(1.0, -41.0, 3.0, "#ffe9a8")
+  @draw_harness(pen, "M-8 -52 L12 -27 M1 -41 Q16 -44 28 -54", 1.0, -41.0)
   pen.at(16.0, -84.0, () => @draw_head(pen, seconds), turn: -@mood.nod, is_mirrored: true)
+}
+
+// The buckle is at this point. Gold needs a dark edge, to show against a yellow coat.
+fn Dog.draw_harness(self, pen: Pen, straps: Str, x: F64, y: F64) {
+  if @has_gold_harness {
+    pen.line(straps, "#7a5200", 9.5)
+    pen.line(straps, harness_gold, 6.5)
+    pen.shape("M{x} {y - 8.0} q1 7 8 8 q-7 1 -8 8 q-1 -7 -8 -8 q7 -1 8 -8 Z", "#fff")
+  } else {
+    pen.line(straps, harness_red, 6.5)
+    pen.dot(x, y, 3.0, "#ffe9a8")
+  }
 }
 
 fn Dog.draw_leg(self, pen: Pen, hip: F64, offset: F64, color: Str) {

@@ -5,12 +5,12 @@ import ./pen { Pen, ink, paper }
 import ./people { Figure, Person }
 import ./staging { Beat, Places }
 
-pub data Party { partner: Partner, coat: Coat, beat: Beat, places: Places }
+pub data Party { partner: Partner, coat: Coat, has_gold_harness: Bool, beat: Beat, places: Places }
 
 fn mood_in(beat: Beat) -> Mood {
   match beat {
     :imagining(:refuse) | :waiting(:wise_refusal) | :waiting(:needless_refusal) => :firm
-    :leaving(_, some(:praise)) | :finished | :celebrating => :proud
+    :leaving(_, some(:praise)) | :finished | :celebrating(_) => :proud
     :leaving(_, some(:correct)) => :thoughtful
     :posing | :imagining(_) | :waiting(_) => :eager
     :approaching | :leaving(_, _) => :working
@@ -52,7 +52,8 @@ fn Party.dog(self) -> Dog {
     mood: mood_in(@beat),
     stride: @places.dog.x / 22.0,
     pace: @places.dog.pace,
-    has_graduated: @beat == :celebrating,
+    has_graduated: @beat == :celebrating(:diploma),
+    has_gold_harness: @has_gold_harness,
   }
 }
 

@@ -17,7 +17,15 @@ const verge = -36.0
 
 // `seconds` keeps tails and ripples moving, and `elapsed` counts from the start of the shot's beat.
 // `focus` is the point of the walk that's in the middle of the picture.
-pub data Frame { shot: Shot, coat: Coat, weather: Weather, seconds: F64, elapsed: F64, focus: F64 }
+pub data Frame {
+  shot: Shot,
+  coat: Coat,
+  has_gold_harness: Bool,
+  weather: Weather,
+  seconds: F64,
+  elapsed: F64,
+  focus: F64,
+}
 
 // The camera follows the dog, and comes to rest on the near edge of each scene.
 pub fn focus_for(shot: Shot, elapsed: F64) -> F64 {
@@ -52,7 +60,7 @@ fn Frame.draw_walk(self, pen: Pen, camera: Camera) {
   }
 
   pen.at(F64(@shot.position) * stop_spacing, 0.0, () => @draw_present_stop(pen))
-  if @shot.beat == :celebrating { finale.draw_confetti(pen, camera, @seconds) }
+  if @shot.beat is :celebrating(_) { finale.draw_confetti(pen, camera, @seconds) }
 }
 
 fn Frame.draw_present_stop(self, pen: Pen) {
@@ -60,6 +68,7 @@ fn Frame.draw_present_stop(self, pen: Pen) {
   walkers = Party {
     partner: scene.partner,
     coat: @coat,
+    has_gold_harness: @has_gold_harness,
     beat: @shot.beat,
     places: @shot.places(@elapsed),
   }

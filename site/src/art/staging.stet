@@ -20,6 +20,8 @@ const harness_length = 60.0
 const trainer_gap = 195.0
 const blocking_place = -26.0
 
+pub type Prize = diploma | gold_harness
+
 pub type Beat =
   | posing
   | imagining(Choice)
@@ -27,7 +29,7 @@ pub type Beat =
   | waiting(Outcome)
   | leaving(Outcome, Feedback?)
   | finished
-  | celebrating
+  | celebrating(Prize)
 
 // What's happening, and at which of a walk's stops.
 pub data Shot { stops: List<Scene>, position: Size = 0, beat: Beat, has_finish: Bool = true }
@@ -70,7 +72,7 @@ pub fn Shot.places(self, seconds: F64) -> Places {
     :waiting(outcome) if outcome.trainer_steps_in => step_in(seconds)
     :posing | :imagining(_) | :waiting(_) => in_file(waiting_place, 0.0)
     :leaving(outcome, _) => leave(@scene(), outcome, seconds)
-    :finished | :celebrating => in_file(stop_spacing + entrance, 0.0)
+    :finished | :celebrating(_) => in_file(stop_spacing + entrance, 0.0)
   }
 }
 

@@ -6,6 +6,7 @@ import ./report { Grade, Report, report_on }
 import ./workday { DayNumber, route_on }
 
 pub const reports_kept = 20
+pub const run_for_gold = 3
 
 pub type Diploma = pass | honors
 
@@ -98,3 +99,43 @@ pub fn Career.totals(self) -> Report {
     needless_refusals: @days.sum(day => day.needless_refusals),
   }
 }
+
+fn is_good(day: Report) -> Bool {
+  claim result == (day.missed_hazards == 0 and 0 <= day.needless_refusals <= 1)
+
+  day.grade() is :honors | :pass
+}
+
+// How many good days she has had since her last bad one.
+pub fn Career.present_run(self) -> Int {
+  claim 0 <= result <= @days.size
+  claim every index in @days.size - result..@days.size { is_good(@days[index]) }
+  claim result == @days.size or not is_good(@days[@days.size - result - 1])
+
+  last_bad = @days.find_last_where(day => not is_good(day)) else return @days.size
+  @days.size - last_bad - 1
+}
+
+spec fn ends_three_good(days: [Report], day: Int) -> Bool {
+  3 <= day <= days.size
+    and is_good(days[day - 3])
+    and is_good(days[day - 2])
+    and is_good(days[day - 1])
+}
+
+// The day that earned her the gold harness. It's worked out from her record, so they can't
+// disagree.
+pub fn Career.gold_day(self) -> DayNumber? {
+  claim if result is some(day) { ends_three_good(@days, day) }
+  claim every day in 0..(result else (@days.size + 1)) { not ends_three_good(@days, day) }
+
+  var in_a_row = 0
+  for index, day in @days {
+    in_a_row = if is_good(day) { in_a_row + 1 } else { 0 }
+    if in_a_row == run_for_gold { return index + 1 }
+  }
+
+  none
+}
+
+pub fn Career.has_gold_harness(self) -> Bool { @gold_day() is not none }

@@ -70,3 +70,21 @@ test "a saved record that doesn't hang together isn't read" {
     )
   ) is none
 }
+
+test "three good days in a row earn the harness, and a bad one ends only the run" {
+  var career = career_of(Memory(), 0)
+  for index, run in [1, 2, 0, 1, 2, 3, 0, 1, 2, 3, 4] {
+    day = index + 1
+    expect career.work(if day is 3 | 7 { Memory() } else { fully_schooled() })
+    expect career.present_run() == run
+    expect if day < 6 { career.gold_day() is none } else { career.gold_day() == 6 }
+  }
+
+  expect not career.for_next_puppy().has_gold_harness()
+}
+
+test "a good day may have one needless refusal, and no other mistake" {
+  (missed_hazards, needless_refusals) = (each(0..3), each(0..3))
+  expect is_good(Report { right_calls: 4, missed_hazards, needless_refusals })
+    == [(0, 0), (0, 1)].has((missed_hazards, needless_refusals))
+}
