@@ -101,3 +101,7 @@ h2, p, .caption, .name-tag { overflow-wrap: anywhere; }
   .masthead h1 { font-size: 1.1rem; }
   .masthead [role="tablist"] { order: 1; width: 100%; }
 }
+
+@media (max-width: 380px) {
+  .masthead [role="tablist"] { justify-content: space-between; gap: 4px; }
+}

@@ -1,4 +1,6 @@
 import test_tabs { css, open_blank_tab, open_tab, wait }
+import ./playing { nearly_ready, open_at_work }
+import ./rules/schooling { career_of, fully_schooled, schooled_in }
 
 with test_tabs
 
@@ -40,5 +42,12 @@ test "nothing that a person might do breaks the page" {
   tab = open_tab("/")
   tab.set_frame_rate(2)
   tab.click(each("Start the walk", "Her mind", "Graduation"))
+  tab.run_random_steps(50)
+}
+
+test "nothing that a person might do with a working dog breaks the page" {
+  set_time_limit(120s)
+  tab = open_at_work(schooled_in(nearly_ready), career_of(fully_schooled(), 2))
+  tab.click(each("Set off on day 3", "Reopen day 1"))
   tab.run_random_steps(50)
 }

@@ -1,13 +1,14 @@
 // The page has to fit the narrowest phone.
 import test_tabs { BrowserTab, css, wait }
 import ./playing { nearly_ready, open_with }
+import ./rules/career { Career }
 import ./rules/memory { Memory }
-import ./rules/schooling { branch, schooled_in, with_ducks }
+import ./rules/schooling { branch, career_of, fully_schooled, schooled_in, with_ducks }
 
 with test_tabs
 
-fn on_a_small_phone(lessons: Memory, name: Str) -> BrowserTab {
-  tab = open_with(lessons)
+fn on_a_small_phone(lessons: Memory, name: Str, career: Career? = none) -> BrowserTab {
+  tab = open_with(lessons, career)
   tab.resize(320, 640)
   tab.click("Your dog, Juniper")
   tab.type("Name", name)
@@ -33,7 +34,8 @@ test "both partners' buttons lie inside their panel" {
 }
 
 // Nothing may spill out of any of these, or be cut off by it.
-const boxes = "html, .masthead, .name-tag, .caption, .panel, .panel > *, .panel button, dialog"
+const boxes =
+  "html, .masthead, [role=tablist], .name-tag, .caption, .panel, .panel > *, .panel button, dialog"
 
 fn expect_all_to_fit(tab: BrowserTab, steps: [Text]) {
   for step in steps {
@@ -51,7 +53,7 @@ test "with any name, all that's on each screen stays inside its box" {
   expect_all_to_fit(tab, [
     "Your dog, {name}", "Start over", "Keep them", "Add puddle", "Start the walk", "Correct",
     "Her mind", "Forget Open water, 80 cm deep", "Graduation", "Hand over the harness",
-    "Skip to the report", "Stop 4: Shop sign. Missed hazard", "Practice her mistakes",
+    "Skip to the report", "Stop 4: Shop sign. Missed hazard", "Practice her mistakes", "At work",
   ])
 }
 
@@ -68,4 +70,19 @@ test "with any name, her diploma and her wordiest lessons stay inside their boxe
     "Skip to the report",
   ])
   expect tab.is_visible(css(".diploma"))
+}
+
+test "with any name and 100 days in her record, every screen stays inside its boxes" {
+  set_time_limit(120s)
+  var career = career_of(Memory(), 97)
+  for _ in 0..3 { expect career.work(fully_schooled()) }
+  tab = on_a_small_phone(Memory(), each("W", "‱").repeat(16), career)
+  expect_all_to_fit(tab, ["Her mind", "Graduation", "At work", "Reopen day 100"])
+  expect tab.is_visible(css(".celebration"))
+  expect_all_to_fit(tab, [
+    css(".call:first-child"),
+    "Set off on day 101",
+    "Skip to the report",
+    "Practice her mistakes",
+  ])
 }

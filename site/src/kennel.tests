@@ -57,6 +57,19 @@ test "neither failing Graduation nor starting over writes over a save that can't
   expect tab.is_visible(notice) and saved_dog(tab) == "woof"
 }
 
+test "starting over erases even a lesson that there was no room to save" {
+  tab = open_on(none)
+  tab.set_storage_full(true)
+  correct_her_once(tab)
+  tab.click("Her mind")
+  expect tab.is_visible("Juniper has 2 lessons")
+  walk_graduation(tab)
+  tab.click("Her mind")
+  expect tab.is_visible("Juniper has 2 lessons")
+  start_over_in(tab)
+  expect tab.is_visible("Juniper has 1 lesson")
+}
+
 test "a first visit has no notice" {
   tab = open_on(none)
   expect tab.is_visible("Your dog, Juniper") and not tab.is_visible(notice)
