@@ -1,6 +1,6 @@
 // The page has to fit the narrowest phone.
 import test_tabs { BrowserTab, css, wait }
-import ./playing { nearly_ready, open_with }
+import ./playing { nearly_ready, open_with, save_of }
 import ./rules/career { Career }
 import ./rules/memory { Memory }
 import ./rules/schooling { branch, career_of, fully_schooled, schooled_in, with_ducks }
@@ -85,4 +85,15 @@ test "with any name and 100 days in her record, every screen stays inside its bo
     "Skip to the report",
     "Practice her mistakes",
   ])
+}
+
+// This is over half of what a browser has room for.
+test "she can go on after 50,000 days, and her totals still fit" {
+  set_time_limit(120s)
+  tab = on_a_small_phone(Memory(), "Bo")
+  older = `{"right_calls":4,"missed_hazards":2,"needless_refusals":2},`.repeat(50_000)
+  save = save_of(Memory(), career_of(Memory(), 20))
+  tab.store(:local, "dog", save.replace(`"days":[`, `"days":[` + older))
+  expect_all_to_fit(tab, ["At work", "Set off on day 50021", "Skip to the report"])
+  expect tab.texts(css(".record .tally dd")) == ["200084", "100084", "100000"]
 }
