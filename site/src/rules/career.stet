@@ -131,6 +131,11 @@ pub fn Career.gold_day(self) -> DayNumber? {
 
   var in_a_row = 0
   for index, day in @days {
+    invariant 0 <= in_a_row <= min(index, 2)
+    invariant every earlier in index - in_a_row..index { is_good(@days[earlier]) }
+    invariant in_a_row == index or not is_good(@days[index - in_a_row - 1])
+    invariant every earlier in 0..=index { not ends_three_good(@days, earlier) }
+
     in_a_row = if is_good(day) { in_a_row + 1 } else { 0 }
     if in_a_row == run_for_gold { return index + 1 }
   }
@@ -139,3 +144,9 @@ pub fn Career.gold_day(self) -> DayNumber? {
 }
 
 pub fn Career.has_gold_harness(self) -> Bool { @gold_day() is not none }
+
+// No later days, however bad, take the harness away or earn it a second time.
+pub proof fn gold_is_for_keeps(earlier: Career, later: Career) {
+  require earlier.has_gold_harness(), later.days.starts_with(earlier.days)
+  claim later.gold_day() == earlier.gold_day()
+}
