@@ -136,3 +136,115 @@ pub proof fn lessons_stick(memory: Memory, lesson: Lesson) {
   prove any reason in reasons { reason.lesson == lesson and reason.pull == full_pull }
   prove every reason in reasons { reason.lesson == lesson or reason.pull <= full_pull / 4 }
 }
+
+// A close lesson outvotes any two that are half as far again.
+pub proof fn one_outvotes_the_distant(memory: Memory, scene: Scene, near: Lesson) {
+  require memory.lessons.has(near), difference(scene, near.scene) <= 20
+  require every rival in memory.lessons {
+    rival.moral() == near.moral()
+      or 2 * (difference(scene, rival.scene) + 1) >= 3 * (difference(scene, near.scene) + 1)
+  }
+
+  claim decide(memory, scene).choice() == near.moral()
+
+  reasons_are_ranked(memory, scene, near)
+  made = decide(memory, scene)
+  prove every rank in 0..made.reasons.size {
+    made.reasons[rank].lesson.moral() == near.moral()
+      or 2 * made.reasons[rank].pull < made.reasons[0].pull
+  } by {
+    pull_falls(made.reasons[0].lesson, made.reasons[rank].lesson, scene)
+  }
+
+  first_reason_wins(made)
+}
+
+// Two lessons that agree win, if one is closer than any rival, and the other than all but one.
+pub proof fn two_outvote_one(memory: Memory, scene: Scene, near: Lesson, next: Lesson) {
+  require memory.lessons.has(near), memory.lessons.has(next), difference(scene, near.scene) <= 20
+  require near != next, near.moral() == next.moral()
+  require difference(scene, near.scene) <= difference(scene, next.scene)
+  require every rival in memory.lessons {
+    rival.moral() == near.moral() or difference(scene, rival.scene) > difference(scene, near.scene)
+  }
+
+  require every one in memory.lessons {
+    every other in memory.lessons {
+      if rivals(one, next, scene) and rivals(other, next, scene) { one == other }
+    }
+  }
+
+  claim decide(memory, scene).choice() == near.moral()
+
+  reasons_are_ranked(memory, scene, near)
+  reasons_are_ranked(memory, scene, next)
+  made = decide(memory, scene)
+  prove every rank in 0..made.reasons.size {
+    made.reasons[rank].lesson.moral() == near.moral()
+      or made.reasons[rank].pull < made.reasons[0].pull
+  } by {
+    pull_falls(made.reasons[0].lesson, made.reasons[rank].lesson, scene)
+  }
+
+  prove pull_against_first(made, 1) == 0 or pull_against_first(made, 2) == 0
+  first_reason_wins(made)
+}
+
+pub spec fn rivals(rival: Lesson, lesson: Lesson, scene: Scene) -> Bool {
+  rival.moral() != lesson.moral()
+    and difference(scene, rival.scene) <= difference(scene, lesson.scene)
+}
+
+spec fn pull_against_first(made: Decision, rank: Int) -> Int {
+  reason = made.reasons.get(rank) else return 0
+  if reason.lesson.moral() == made.reasons[0].lesson.moral() { 0 } else { reason.pull }
+}
+
+proof fn first_reason_wins(made: Decision) {
+  require pull_against_first(made, 1) + pull_against_first(made, 2) < made.reasons[0].pull
+  claim made.choice() == made.reasons[0].lesson.moral()
+}
+
+// This is what `recall` claims, put in terms of a decision's reasons.
+proof fn reasons_are_ranked(memory: Memory, scene: Scene, known: Lesson) {
+  require memory.lessons.has(known)
+
+  spec reasons = decide(memory, scene).reasons
+  claim every rank in 0..reasons.size {
+    memory.lessons.has(reasons[rank].lesson)
+      and reasons[rank].pull == pull_of(reasons[rank].lesson, scene)
+  }
+
+  claim difference(scene, reasons[0].lesson.scene) <= difference(scene, known.scene)
+  claim if reasons.size == 3 {
+    reasons[1].lesson != reasons[2].lesson
+      and difference(scene, reasons[1].lesson.scene) <= difference(scene, reasons[2].lesson.scene)
+      and (known == reasons[0].lesson
+        or known == reasons[1].lesson
+        or difference(scene, reasons[2].lesson.scene) <= difference(scene, known.scene))
+  }
+
+  prove every rank in 0..reasons.size { reasons[rank].lesson == recall(memory, scene)[rank] }
+}
+
+proof fn pull_falls(near: Lesson, far: Lesson, scene: Scene) {
+  spec short = difference(scene, near.scene) + 1
+  spec long = difference(scene, far.scene) + 1
+
+  require short <= 21
+
+  claim if long > short { pull_of(far, scene) < pull_of(near, scene) }
+  claim if 2 * long >= 3 * short { 2 * pull_of(far, scene) < pull_of(near, scene) }
+
+  if long > short { inverse_squares(short, long) }
+}
+
+proof fn inverse_squares(short: Int, long: Int) {
+  require 1 <= short <= 21, short < long <= 2001
+  claim full_pull / (long * long) < full_pull / (short * short) by { cases short }
+  claim if 2 * long >= 3 * short {
+    2 * (full_pull / (long * long)) < full_pull / (short * short)
+  } by {
+    cases short
+  }
+}

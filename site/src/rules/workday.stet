@@ -134,7 +134,7 @@ fn possible_stops(handler: Partner) -> List<Scene> {
     .filter(can_be_met)
 }
 
-fn can_be_met(stop: Scene) -> Bool {
+pub fn can_be_met(stop: Scene) -> Bool {
   suits(stop.kind, stop.size)
     and is_new(stop)
     and is_fair(stop.kind.measure, stop.partner, stop.size)
