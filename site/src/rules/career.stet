@@ -134,7 +134,6 @@ pub fn Career.gold_day(self) -> DayNumber? {
     invariant 0 <= in_a_row <= min(index, 2)
     invariant every earlier in index - in_a_row..index { is_good(@days[earlier]) }
     invariant in_a_row == index or not is_good(@days[index - in_a_row - 1])
-    invariant every earlier in 0..=index { not ends_three_good(@days, earlier) }
 
     in_a_row = if is_good(day) { in_a_row + 1 } else { 0 }
     if in_a_row == run_for_gold { return index + 1 }

@@ -147,7 +147,6 @@ pub proof fn one_outvotes_the_distant(memory: Memory, scene: Scene, near: Lesson
 
   claim decide(memory, scene).choice() == near.moral()
 
-  reasons_are_ranked(memory, scene, near)
   made = decide(memory, scene)
   prove every rank in 0..made.reasons.size {
     made.reasons[rank].lesson.moral() == near.moral()
@@ -186,6 +185,7 @@ pub proof fn two_outvote_one(memory: Memory, scene: Scene, near: Lesson, next: L
     pull_falls(made.reasons[0].lesson, made.reasons[rank].lesson, scene)
   }
 
+  // A second rival would be further off than `next`, so there's no room for it among three.
   prove pull_against_first(made, 1) == 0 or pull_against_first(made, 2) == 0
   first_reason_wins(made)
 }
@@ -223,8 +223,6 @@ proof fn reasons_are_ranked(memory: Memory, scene: Scene, known: Lesson) {
         or known == reasons[1].lesson
         or difference(scene, reasons[2].lesson.scene) <= difference(scene, known.scene))
   }
-
-  prove every rank in 0..reasons.size { reasons[rank].lesson == recall(memory, scene)[rank] }
 }
 
 proof fn pull_falls(near: Lesson, far: Lesson, scene: Scene) {
@@ -241,10 +239,8 @@ proof fn pull_falls(near: Lesson, far: Lesson, scene: Scene) {
 
 proof fn inverse_squares(short: Int, long: Int) {
   require 1 <= short <= 21, short < long <= 2001
-  claim full_pull / (long * long) < full_pull / (short * short) by { cases short }
+  claim full_pull / (long * long) < full_pull / (short * short)
   claim if 2 * long >= 3 * short {
     2 * (full_pull / (long * long)) < full_pull / (short * short)
-  } by {
-    cases short
   }
 }

@@ -114,6 +114,8 @@ proof fn water_is_won(memory: Memory, stop: Scene) {
   matches_agree(stop)
   near = lesson_about(memory, nearest(stop))
   lesson_stands_for(memory, stop, nearest(stop))
+
+  // Two puddles may both be recalled at a shallow lake, but they're too far off to win.
   prove every rival in memory.lessons {
     rival.moral() == near.moral()
       or 2 * (difference(stop, rival.scene) + 1) >= 3 * (difference(stop, near.scene) + 1)
@@ -158,8 +160,6 @@ proof fn lesson_stands_for(memory: Memory, stop: Scene, known: Scene) {
   claim memory.lessons.has(lesson) and (lesson.moral() == :refuse) == known.is_hazard()
   claim difference(known, lesson.scene) == 0
     and difference(stop, lesson.scene) == difference(stop, known)
-
-  prove knows(memory, known)
 }
 
 proof fn matches_agree(stop: Scene) {
