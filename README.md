@@ -24,16 +24,17 @@ Everything fits a window that's 320 px wide, whatever her name. Only a walk has 
 - **Every day can be won.** The school's nearest matches for a stop are all hazards if it's one, and all safe if it isn't. Pip stands in for Wen, and Theo for the others. A dog who has been taught the right thing in all 132 practice scenes makes no mistake on any day.
 - **A day is walked once.** Its whole result is saved as she sets off, and if it can't be saved she doesn't go. That tab gives nothing away before she gets there, while another tab, or a reload, shows the result and offers the next day.
 - **Her record** has each day that she has begun exactly once, newest first, and totals the three counts apart. The latest 20 reopen as reports, with the lessons and shares that decided them then. Neither a day's counts nor its reasons ever change. "Practice her mistakes" uses that day's stand-in, and leaves the day in the record. Working, or looking at her record, never changes her lessons.
-- **The gold harness.** A good day has no missed hazard and at most one needless refusal. Three in a row earn the harness, which she wears on every screen from the end of that walk.
-- **Only Start over takes these away.** The new puppy inherits none of them, even from a walk that's still going on in another tab.
+- **The gold harness.** A good day has no missed hazard and at most one needless refusal. Three in a row earn the harness, which she wears on every screen from the end of that walk. That day's report has the celebration, whenever it's opened.
+- **Only Start over takes these away.** The new puppy inherits none of them, even from a walk that's still going on in another tab. Such a walk plays out and shows its report, but saves nothing.
 
 ## What's kept, and what can be lost
 
 Her lessons, name, coat, diploma and record are kept in the browser. Click her name to change it, or to start over.
 
 - **Forget has an undo.** The notebook names the erased lesson's scene, and Undo puts it back in its old place and saves it. Only the latest Forget can be undone, and only once. The offer survives looking around, changing screens, and changing her name or coat. It ends on a reload, on starting over in this tab, or when her lessons change in any other way, in this tab or another.
-- **A save that can't be read is announced.** Every screen says "Your saved dog couldn't be read, so this is a new puppy." until the new puppy has been saved, which happens at the first change to her lessons, name or coat. The old text is then set aside as "dog.unread", which the page never offers back.
-- **A layout, a walk or a report lasts only until a reload.** Without asking, "Surprise her" replaces the layout, and "Practice her mistakes" also ends any practice walk and drops the graduation report. Start over takes all three along with her lessons, and its question says so.
+- **A save that can't be read is announced.** Every screen says "Your saved dog couldn't be read, so this is a new puppy." until the new puppy has been saved, which happens at the first change to her lessons, name or coat. Her diploma and record are part of that one save. The old text is then set aside as "dog.unread", which the page never offers back.
+- **A layout, a walk or a report lasts only until a reload,** though a working day stays in her record. Without asking, "Surprise her" replaces the layout, and "Practice her mistakes" also ends any practice walk and closes its own report. Start over takes all three along with her lessons, her diploma and her working days, and its question says so.
+- **The browser sets two limits.** Its 5 MB hold about 80,000 days. And it has no lock on them, so if two tabs save within a few milliseconds, one change may be lost.
 
 ## How she thinks
 
@@ -60,7 +61,7 @@ She never sees what's really dangerous. That's water over 15 cm deep, a drop of 
 - **Only tested.** That the page shows the right decision's lessons and shares, on a walk, in a report and in the chart.
 
 ### Inspecting a decision never teaches her
-- **Proved, for every screen.** She's taught only the lesson that answering a waiting choice gave. Only the three buttons under a practice walk, and the handler of their keys, can answer her. Only a lesson's Forget button can erase a single lesson, only the notebook's offer of Undo can bring one back, and starting over needs a yes. Nothing else saves, apart from changing her name or coat. `Memory.forget` removes just that lesson, unless it's her last.
+- **Proved, for every screen.** She's taught only the lesson that answering a waiting choice gave. Only the three buttons under a practice walk, and the handler of their keys, can answer her. Only a lesson's Forget button can erase a single lesson, only the notebook's offer of Undo can bring one back, and starting over needs a yes. Nothing else saves, apart from changing her name or coat, finishing Graduation and setting off to work. `Memory.forget` removes just that lesson, unless it's her last.
 - **Only tested.** That those buttons act only when they're pressed, and not when they're pointed at or focused. That the keys do nothing on another screen, in a dialog or by being held down, and that a Forget button passes its own row's lesson.
 
 ### Undo brings back just the lesson that was erased
@@ -75,8 +76,21 @@ She never sees what's really dangerous. That's water over 15 cm deep, a drop of 
 - **Proved.** A hazard is just what the limits above say. Whatever she was taught, no decision's outcome is to walk through one, and the trainer steps in just when she goes ahead at one. After a second of her waiting there, he stands between her and it. At no moment is the dog, her partner or the trainer placed in the hazard of the stop that they're at. He also goes round anything overhead that's too low for him, though her partner fits under it.
 - **Only tested.** That the picture draws people where they're placed, and scenes at their true depths and heights. The tests read a few points of it. They find the top of each person's head within 3 cm of their height, and the trainer's cap below a 180 cm branch as he walks under it.
 
+### Every day can be won
+- **Proved, for every day.** Its eight stops are all with one handler, and have the hazards, the water, drops and things overhead, the ducks and the close calls that are given above. She can tell each from every practice scene, and any of those that would teach her the wrong thing is further off than its nearest match. A dog whose lessons are the right ones for all the practice scenes, in any order, makes no mistake at any of them.
+- **Only tested.** That the proofs' practice scenes are the school's 132, and that drawing a route never runs out of stops, both of which are tried in full. Whose turn it is, which sizes suit each kind, that the order is mixed, and that the first 100 days differ. NaviGator's lines.
+
+### Her record keeps each day as it was
+- **Proved.** `Career.work` adds one day just when she has a diploma. That day has the next number's route, decided by the lessons that it's handed, and the counts of those decisions. Short of starting over, no change to a career alters or drops an earlier day's counts, alters its decisions while they're kept, or lowers her diploma. Just the latest 20 days keep theirs. A pass or honors earns the diploma, unless the walk belonged to an earlier puppy. On every screen, only the Set off button calls `Career.work`, only the end of Graduation awards a diploma, and only Start over begins the next puppy's career, which is empty.
+- **Proved.** Her run is the number of good days since her last bad one. The harness comes with the first three in a row, and later days can't take it away.
+- **Only tested.** That these reach the browser's storage and come back, and that her other saves leave them alone. That two tabs take different days, that a day which can't be saved isn't begun, and that Graduation remembers which puppy set off. That the walk which you watch is the one that was saved, and gives nothing away. The table, its totals, the reopened reports, and the harness in the picture.
+
+### Working never changes her lessons
+- **Proved.** Nothing at work can teach, erase or bring back a lesson, by the claims on inspecting above. `Pupil.set_off`, which makes the change that a day saves, alters only her career.
+- **Only tested.** That her saved lessons are the same after a day, after Graduation, and after looking at her record.
+
 ### Where the proofs stop
-The proofs about the whole page rest on Stet's experimental model of vars and handlers, and no proof says what a view shows. The rules that she has at least one lesson, and no two about the same scene, are proved of every change. For a save that's read back they're checked at run time, and one that breaks them counts as unreadable.
+The proofs about the whole page rest on Stet's experimental model of vars and handlers, and no proof says what a view shows. The rules that she has at least one lesson, and no two about the same scene, are proved of every change. For a save that's read back they're checked at run time, and one that breaks them counts as unreadable. So does one with days but no diploma, or without decisions for its latest days.
 
 It's proved that each of the trainer's notes has a scene that she gets wrong, and that he has none just when she gets every practice scene right. Which habit he blames is only tested, and so are the list of practice scenes, the rehearsal of her mistakes, the graduation route and the planner.
 
@@ -86,7 +100,7 @@ No test can hear the browser's own speech, and nobody has listened to it. The te
 
 ## The code
 
-- site/src/rules has the rules and their claims, with no vars or views. Start with decision.stet.
+- site/src/rules has the rules and their claims, with no vars or views. Start with decision.stet. For her working life, workday.stet draws the routes, winning.stet proves that they can be won, and career.stet has her diploma and record.
 - site/src/art draws the picture. There, staging.stet says where everyone stands.
 - site/src has the screens, and kennel.stet keeps the dog and the latest Forget.
 

@@ -39,7 +39,7 @@ test "the diploma comes at the end of Graduation, and outlasts a reload" {
   for step in ["Graduation", "Hand over the harness"] { tab.click(step) }
   if each(true, false) { tab.click("Skip to the report") } else { wait(100s) }
   tab.reload()
-  expect diploma_in(tab) == "Diploma with honors"
+  expect diploma_in(tab) == "Diploma with honors" and tab.is_enabled("Set off on day 1")
 }
 
 test "a pass rises to honors, and no later walk lowers it" {
