@@ -22,9 +22,11 @@ Everything fits a window that's 320 px wide, whatever her name. Only a walk has 
 - **The diploma.** Finishing Graduation with a pass or honors earns it, and she can't work without it. A pass can rise to honors, and no later walk lowers it.
 - **A day's route** depends only on its number, and no two of the first 100 are alike. It has four hazards and four safe stops in mixed order, and both sets have water, a drop and something overhead. Two to four have ducks, and at least four are within 15 cm of a hazard's limit. She can tell each from every practice scene.
 - **Every day can be won.** The school's nearest matches for a stop are all hazards if it's one, and all safe if it isn't. Pip stands in for Wen, and Theo for the others. A dog who has been taught the right thing in all 132 practice scenes makes no mistake on any day.
-- **A day is walked once.** Its whole result is saved as she sets off, and if it can't be saved she doesn't go. That tab gives nothing away before she gets there, while another tab, or a reload, shows the result and offers the next day.
+- **A day is walked once.** Its whole result is saved as she sets off, and if it can't be saved she stays home, with all her lessons. She walks by the lessons that she set off with, whatever another tab does meanwhile. That tab gives nothing away before she gets there, while another tab, or a reload, shows the result and offers the next day.
 - **Her record** has each day that she has begun exactly once, newest first, and totals the three counts apart. The latest 20 reopen as reports, with the lessons and shares that decided them then. Neither a day's counts nor its reasons ever change. "Practice her mistakes" uses that day's stand-in, and leaves the day in the record. Working, or looking at her record, never changes her lessons.
 - **The gold harness.** A good day has no missed hazard and at most one needless refusal. Three in a row earn the harness, which she wears on every screen from the end of that walk. That day's report has the celebration, whenever it's opened.
+- **Going solo.** Every day after the one that earned the harness is solo, however badly it goes, and its heading says so. A day is solo just when she had the harness as she set off, and stays so for its whole walk and whenever it's reopened. The trainer waves them off, nobody walks behind them, and he's waiting just past the banner at the end. It changes none of her choices, counts or reasons.
+- **The trainer still steps in before harm.** If she goes ahead at a hazard on a solo day, he runs back from up ahead to block the way, and then runs on again. That's the only time that he's at a stop.
 - **Only Start over takes these away.** The new puppy inherits none of them, even from a walk that's still going on in another tab. Such a walk plays out and shows its report, but saves nothing.
 
 ## What's kept, and what can be lost
