@@ -63,8 +63,8 @@ She never sees what's really dangerous. That's water over 15 cm deep, a drop of 
 - **Only tested.** That the page shows the right decision's lessons and shares, on a walk, in a report and in the chart.
 
 ### Inspecting a decision never teaches her
-- **Proved, for every screen.** She's taught only the lesson that answering a waiting choice gave. Only the three buttons under a practice walk, and the handler of their keys, can answer her. Only a lesson's Forget button can erase a single lesson, only the notebook's offer of Undo can bring one back, and starting over needs a yes. Nothing else saves, apart from changing her name or coat, finishing Graduation and setting off to work. `Memory.forget` removes just that lesson, unless it's her last.
-- **Only tested.** That those buttons act only when they're pressed, and not when they're pointed at or focused. That the keys do nothing on another screen, in a dialog or by being held down, and that a Forget button passes its own row's lesson.
+- **Proved, for every screen.** She's taught only the lesson that answering a waiting choice gave. Only the three buttons under a practice walk, and the handler of their keys, can answer her. Only a lesson's Forget button calls `Memory.forget`, only the notebook's offer of Undo calls `Memory.undo`, and starting over needs a yes. Nothing else saves, apart from changing her name or coat, finishing Graduation and setting off to work. `Memory.forget` removes just that lesson, unless it's her last.
+- **Only tested.** That those buttons act only when they're pressed, and not when they're pointed at or focused. That the keys do nothing on another screen, in a dialog or by being held down, and that a Forget button passes its own row's lesson. That those other saves leave her lessons alone.
 
 ### Undo brings back just the lesson that was erased
 - **Proved.** If her lessons are as a Forget left them, `Memory.undo` makes them exactly what they were before it, in the same order. Otherwise it changes nothing. Either way she loses no lesson, and gains none but the erased one.
@@ -83,13 +83,13 @@ She never sees what's really dangerous. That's water over 15 cm deep, a drop of 
 - **Only tested.** That the proofs' practice scenes are the school's 132, and that drawing a route never runs out of stops, both of which are tried in full. Whose turn it is, which sizes suit each kind, that the order is mixed, and that the first 100 days differ. NaviGator's lines.
 
 ### Her record keeps each day as it was
-- **Proved.** `Career.work` adds one day just when she has a diploma. That day has the next number's route, decided by the lessons that it's handed, and the counts of those decisions. Short of starting over, no change to a career alters or drops an earlier day's counts, alters its decisions while they're kept, or lowers her diploma. Just the latest 20 days keep theirs. A pass or honors earns the diploma, unless the walk belonged to an earlier puppy. On every screen, only the Set off button calls `Career.work`, only the end of Graduation awards a diploma, and only Start over begins the next puppy's career, which is empty.
+- **Proved.** `Career.work` adds one day just when she has a diploma. That day has the next number's route, decided by the lessons that it's handed, and the counts of those decisions. Neither it nor `Career.graduate` alters or drops an earlier day's counts, alters its decisions while they're kept, or lowers her diploma. Just the latest 20 days keep theirs. A pass or honors earns the diploma, unless the walk belonged to an earlier puppy. On every screen, only the Set off button calls `Career.work`, only the end of Graduation awards a diploma, and only Start over begins the next puppy's career, which is empty.
 - **Proved.** Her run is the number of good days since her last bad one. The harness comes with the first three in a row, and later days can't take it away.
-- **Only tested.** That these reach the browser's storage and come back, and that her other saves leave them alone. That two tabs take different days, that a day which can't be saved isn't begun, and that Graduation remembers which puppy set off. That the walk which you watch is the one that was saved, and gives nothing away. The table, its totals, the reopened reports, and the harness in the picture.
+- **Only tested.** That these reach the browser's storage and come back, and that her other saves leave them alone. That two tabs take different days, that a day which can't be saved is taken back and isn't begun, and that Graduation remembers which puppy set off. That the walk which you watch or skip is the one that was saved, though another tab changes her lessons, and that it gives nothing away. The table, its totals, the reopened reports, and the harness in the picture.
 
 ### Working never changes her lessons
-- **Proved.** Nothing at work can teach, erase or bring back a lesson, by the claims on inspecting above. `Pupil.set_off`, which makes the change that a day saves, alters only her career.
-- **Only tested.** That her saved lessons are the same after a day, after Graduation, and after looking at her record.
+- **Proved.** Nothing at work calls `Memory.teach`, `Memory.forget` or `Memory.undo`, by the claims on inspecting above. `Pupil.set_off`, which adds the day, alters only her career.
+- **Only tested.** That she really keeps her lessons, since the code that saves a day, or takes back one that couldn't be saved, could replace them without those calls. The tests compare them after a day, after a day that couldn't be saved, after Graduation, and after looking at her record.
 
 ### Where the proofs stop
 The proofs about the whole page rest on Stet's experimental model of vars and handlers, and no proof says what a view shows. The rules that she has at least one lesson, and no two about the same scene, are proved of every change. For a save that's read back they're checked at run time, and one that breaks them counts as unreadable. So does one with days but no diploma, or without decisions for its latest days.

@@ -155,6 +155,18 @@ test "two tabs walk different days at once, each by the lessons that she set off
   expect first.is_visible("Set off on day 3") and second.is_visible("Set off on day 3")
 }
 
+test "a day that's watched to its end goes by the lessons that she set off with" {
+  set_time_limit(120s)
+  (tab, other) = (on_her_first_day(schooled_in([lake(80)])), another_tab())
+  tab.click("Set off on day 1")
+  for step in ["Her mind", "Forget Open water, 80 cm deep"] { other.click(step) }
+  other.close()
+  expect tab.texts(css(".name-tag")) == ["Juniper 1 lesson"] and walk_tally(tab) == ["0", "0", "0"]
+  wait(77s)
+  expect tab.is_visible("Close the report") and walk_tally(tab) == ["5", "2", "1"]
+  expect tab.texts(css(".record .tally dd")) == ["5", "2", "1"]
+}
+
 test "a tab that hasn't heard that its day was taken gets the next one" {
   tab = on_her_first_day(Memory())
   tab.store(:local, "dog", save_of(fully_schooled(), career_of(Memory(), 1)), is_heard: false)
@@ -183,6 +195,24 @@ test "she doesn't set off on a day that can't be saved" {
   work_day(tab, 1)
   expect tab.is_visible("Day 1 with Amara") and not tab.is_visible(kept_home)
   expect another_tab().is_visible("Set off on day 2")
+}
+
+// The slot keeps what it couldn't save, so any harm would reach the storage only with her next
+// save.
+test "a day that can't be saved costs her no lesson, then or at her next save" {
+  lessons = schooled_in([lake(80)])
+  tab = on_her_first_day(lessons)
+  tab.set_storage_full(true)
+  tab.click("Set off on day 1")
+  expect tab.is_visible(kept_home) and tab.texts(css(".name-tag")) == ["Juniper 2 lessons"]
+  tab.set_storage_full(false)
+  tab.click("Your dog, Juniper")
+  tab.type("Name", "Bo")
+  tab.click("Save")
+  tab.reload()
+  tab.click("At work")
+  expect tab.texts(css(".name-tag")) == ["Bo 2 lessons"] and saved_lessons(tab) == lessons.lessons
+  expect tab.is_enabled("Set off on day 1")
 }
 
 test "a day goes on after another tab starts over, and leaves the new puppy nothing" {
