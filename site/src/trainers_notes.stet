@@ -5,7 +5,8 @@ import ./words
 
 const most_notes = 3
 
-pub view TrainersNotes() {
+// `ahead` is what he's getting her ready for.
+pub view TrainersNotes(ahead: Str = "Graduation") {
   live found = notes_on(kennel.learned)
 
   <section class="panel">
@@ -20,7 +21,7 @@ pub view TrainersNotes() {
     if @found.is_empty() {
       <p>
         "She gets everything right that the school can set up. "
-        "Graduation has scenes that she's never met, so it may still surprise her."
+        "{ahead} has scenes that she's never met, so it may still surprise her."
       </p>
     } else if @found.size > most_notes {
       <small class="muted">"He has {@found.size - most_notes} more, for later."</small>

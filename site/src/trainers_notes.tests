@@ -1,11 +1,11 @@
 import random
-import test_tabs { css }
-import ./playing { open_with, save_of }
+import test_tabs { css, wait }
+import ./playing { open_at_work, open_with, save_of }
 import ./rules/decision { decide }
 import ./rules/memory { Lesson, Memory }
 import ./rules/quirks { practice_scenes }
 import ./rules/report { outcome_of }
-import ./rules/schooling { lake, puddle, schooled_in }
+import ./rules/schooling { career_of, fully_schooled, lake, puddle, schooled_in }
 import ./words
 
 with test_tabs
@@ -28,6 +28,24 @@ test "his all-clear doesn't promise a pass" {
       "She gets everything right that the school can set up. "
         + "Graduation has scenes that she's never met, so it may still surprise her."
     )
+  }
+}
+
+test "at work, his all-clear is about a working day" {
+  tab = open_at_work(fully_schooled(), career_of(fully_schooled(), 1))
+  expect tab.is_visible(
+    "She gets everything right that the school can set up. "
+      + "A working day has scenes that she's never met, so it may still surprise her."
+  )
+
+  // Practice has his notes only in a walk's report.
+  for step in ["Practice", "Remove", "Remove", "Remove", "Start the walk"] { tab.click(step) }
+  wait(2s)
+  tab.click("Say nothing")
+  wait(4s)
+  for screen in ["Practice", "Her mind", "Graduation"] {
+    tab.click(screen)
+    expect tab.has_text(css("main"), "Graduation has scenes")
   }
 }
 

@@ -126,7 +126,7 @@ pub view Work(on.rehearse: Plan) {
     </Watching>
     none => <div class="desk">
       if @can_work { <Briefing/> } else { <NotYet/> }
-      <TrainersNotes/>
+      <TrainersNotes ahead="A working day"/>
     </div>
   }
   if @career_so_far.diploma is some(diploma) {
