@@ -1,4 +1,4 @@
-import test_tabs { BrowserTab, TestColor, css, wait }
+import test_tabs { BoundingBox, BrowserTab, TestColor, css, wait }
 import ./playing { nearly_ready, open_at_work, open_with, start_over_in, work_day }
 import ./rules/quirks { practice_scenes }
 import ./rules/scene { Partner, Scene }
@@ -252,4 +252,31 @@ test "she wears gold on every screen, after a bad day and a reload too, until sh
 
   start_over_in(tab)
   expect harness_in(tab) == red_harness
+}
+
+// Like `color_now`, for a canvas of any size.
+fn color_in(tab: BrowserTab, canvas: BoundingBox, along: F64, up: F64) -> TestColor {
+  scale = min(canvas.width / 760.0, canvas.height / 480.0)
+  (x, y) = (canvas.width / 2.0 + along * scale, canvas.height - (162.0 + up) * scale)
+  tab.color_at(css(".stage canvas"), x, y)
+}
+
+test "her No doesn't touch Wen's height label, on a desk or a phone" {
+  set_time_limit(120s)
+  tab = open_at_work(fully_schooled(), career_of(fully_schooled(), 1))
+  tab.resize(each(1280, 320), 800)
+  tab.click("Set off on day 2")
+  wait(5s)
+  expect tab.name_of(css(".stage canvas")) == "Branch, 146 cm up, guiding Wen (149 cm)"
+
+  // Nothing else at the label's height is as white as these two, so a gap is a column with no
+  // white.
+  canvas = tab.bounding_box(css(".stage canvas"))
+  var columns = ""
+  for along in -225..-150 by 4 {
+    is_white = [160.0, 166.0, 171.0, 181.0].any(up => color_in(tab, canvas, F64(along), up).b > 236)
+    columns.add(if is_white { "#" } else { " " })
+  }
+
+  expect columns.starts_with("#") and columns.contains("  ") and columns.ends_with("#")
 }

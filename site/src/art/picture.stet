@@ -106,5 +106,8 @@ fn draw_measurements(pen: Pen, scene: Scene, partner: Spot) {
   if scene.kind.measure != :clearance { return }
   crown = -F64(scene.partner.height)
   pen.dashes("M{partner.x - 30.0} {crown} H150", "#33291f90", 1.8)
-  scenery.draw_tag(pen, "{scene.partner.height} cm", partner.x, crown - 22.0)
+
+  // Wen's label is level with the dog's "No.", so it stands back from that.
+  label_x = if scene.partner == :wen { partner.x - 26.0 } else { partner.x }
+  scenery.draw_tag(pen, "{scene.partner.height} cm", label_x, crown - 22.0)
 }
