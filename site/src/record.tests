@@ -122,7 +122,7 @@ test "after day 100, day 81 reopens and day 80 has only its counts" {
   wait(1s)
   expect rows(tab).has("Day 81 Otis 8 0 0 Reopen") and rows(tab).has("Day 80 Wen 8 0 0")
   tab.click("Reopen day 81")
-  expect tab.is_visible("Day 81 with Otis")
+  expect tab.is_visible("Day 81 with Otis, solo")
   tab.scroll_by(css(".record > :has(table)"), 0.0, 20000.0)
   wait(1s)
   expect rows(tab).has("Day 3 Otis 8 0 0") and rows(tab).last() == "Day 1 Amara 8 0 0"

@@ -5,7 +5,7 @@ import ./kennel { Departure }
 import ./record { Record }
 import ./report_card { ReportCard, shot_for }
 import ./rules/advice { legs_on }
-import ./rules/career { Diploma }
+import ./rules/career { Career, Diploma }
 import ./rules/plan { Plan }
 import ./rules/report { Grade, report_on }
 import ./rules/route { rehearsal_of }
@@ -20,6 +20,9 @@ import ./watching { Watching, line_for, time_for }
 // This is the day that she's walking, or whose report is open.
 var outing: Walk? = none
 var day: DayNumber = 1
+
+// This is kept with the walk, which outlasts her record if another tab starts over.
+var is_solo = false
 var inspected: Size? = none
 var is_paused = false
 var was_kept_home = false
@@ -29,6 +32,7 @@ var departure = Departure {}
 
 pub live is_underway = @outing is some(outing) and outing.phase != :finished
 live next_day = kennel.career.next_day()
+live is_next_solo = kennel.career.is_solo(@next_day)
 live can_work = kennel.career.diploma is not none
 
 // The day is saved already, so until she's home this tab shows her career without it.
@@ -47,15 +51,18 @@ fn set_off() {
   @was_kept_home = begun is none and @can_work
   @departure = begun else return
   today = @departure.career.next_day()
-  show(today, Walk(route_on(today)))
+  show(@departure.career, today, Walk(route_on(today)))
 }
 
 fn reopen(number: DayNumber) {
-  if kennel.career.decisions_on(number) is some(made) { show(number, Walk.recalled(made)) }
+  if kennel.career.decisions_on(number) is some(made) {
+    show(kennel.career, number, Walk.recalled(made))
+  }
 }
 
-fn show(number: DayNumber, take shown: Walk) {
+fn show(history: Career, number: DayNumber, take shown: Walk) {
   @day = number
+  @is_solo = history.is_solo(number)
   @outing = shown
   @inspected = none
   @is_paused = false
@@ -102,7 +109,10 @@ fn present_shot() -> Shot {
   }
 }
 
-fn title_of(number: DayNumber) -> Text { "Day {number} with {handler_on(number).label}" }
+fn title_of(number: DayNumber, goes_solo: Bool) -> Text {
+  title = "Day {number} with {handler_on(number).label}"
+  if goes_solo { "{title}, solo" } else { title }
+}
 
 pub view Work(on.rehearse: Plan) {
   <Stage shot={present_shot()} hides_gold={not @career_so_far.has_gold_harness()}>
@@ -122,7 +132,7 @@ pub view Work(on.rehearse: Plan) {
       is_paused={edit @is_paused}
       on.skip={skip_to_report()}
     >
-      <small class="muted">{title_of(@day)}</small>
+      <small class="muted">{title_of(@day, @is_solo)}</small>
     </Watching>
     none => <div class="desk">
       if @can_work { <Briefing/> } else { <NotYet/> }
@@ -141,7 +151,7 @@ view Briefing() {
   handler = handler_on(@next_day)
 
   <section class="panel">
-    <header><h2>{title_of(@next_day)}</h2><SetOffButton/></header>
+    <header><h2>{title_of(@next_day, @is_next_solo)}</h2><SetOffButton/></header>
     <p>
       "{handler.label} is {handler.height} cm tall, and is relying on {kennel.name} at eight stops. "
       "You can only watch, and the trainer will be right behind them."
@@ -164,7 +174,7 @@ view Results(outing: Walk, on.rehearse: Plan) {
     close_report()
   }
 
-  <ReportCard title={title_of(@day)} outing={outing} inspected={edit @inspected}>
+  <ReportCard title={title_of(@day, @is_solo)} outing={outing} inspected={edit @inspected}>
     view buttons() {
       <button class="ghost" on.click={close_report()}>"Close the report"</button>
       if @grade != :honors {

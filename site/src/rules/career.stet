@@ -149,3 +149,17 @@ pub proof fn gold_is_for_keeps(earlier: Career, later: Career) {
   require earlier.has_gold_harness(), later.days.starts_with(earlier.days)
   claim later.gold_day() == earlier.gold_day()
 }
+
+// She goes solo on every day after the one that earned the harness. That's worked out from her
+// record too, so it covers days that were saved before she could.
+pub fn Career.is_solo(self, day: DayNumber) -> Bool {
+  claim result == any earlier in 0..day { ends_three_good(@days, earlier) }
+
+  @gold_day() is some(earned) and earned < day
+}
+
+// A day is solo just when she had the harness as she set off, however it and any later days go.
+pub proof fn solo_is_settled_as_she_sets_off(at_departure: Career, later: Career) {
+  require later.days.starts_with(at_departure.days)
+  claim later.is_solo(at_departure.next_day()) == at_departure.has_gold_harness()
+}

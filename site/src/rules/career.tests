@@ -83,6 +83,20 @@ test "three good days in a row earn the harness, and a bad one ends only the run
   expect not career.for_next_puppy().has_gold_harness()
 }
 
+test "a day is solo just when she had the harness as she set off, and stays so" (
+  are_good: [Bool; 9],
+) {
+  var career = career_of(Memory(), 0), had_harness = List<Bool>()
+  schooled = fully_schooled()
+  for is_good_day in are_good {
+    had_harness.push(career.has_gold_harness())
+    expect career.is_solo(career.next_day()) == career.has_gold_harness()
+    expect career.work(if is_good_day { schooled } else { Memory() })
+  }
+
+  for index, had in had_harness { expect career.is_solo(index + 1) == had }
+}
+
 test "a good day may have one needless refusal, and no other mistake" {
   (missed_hazards, needless_refusals) = (each(0..3), each(0..3))
   expect is_good(Report { right_calls: 4, missed_hazards, needless_refusals })
