@@ -5,7 +5,7 @@ import ./rules/career { Career }
 import ./rules/decision { Decision }
 import ./rules/memory { Lesson, Memory }
 import ./rules/scene { Scene }
-import ./rules/schooling { branch, curb, lake, puddle }
+import ./rules/schooling { branch, career_of, curb, fully_schooled, lake, puddle }
 import ./words
 
 // With these lessons, her one mistake on graduation day is to refuse the bunting.
@@ -36,6 +36,10 @@ pub fn open_at_work(lessons: Memory, career: Career) -> BrowserTab {
   tab = open_with(lessons, career)
   tab.click("At work")
   tab
+}
+
+pub fn after_good_days(days: Int) -> BrowserTab {
+  open_at_work(fully_schooled(), career_of(fully_schooled(), days))
 }
 
 pub fn another_tab() -> BrowserTab {

@@ -1,6 +1,12 @@
 import test_tabs { BoundingBox, BrowserTab, TestColor, css, wait }
-import ./playing { nearly_ready, open_at_work, open_with, start_over_in, work_day }
+import ./playing {
+  after_good_days, another_tab, nearly_ready, open_at_work, open_with, save_of, start_over_in,
+  walk_graduation, walk_tally, work_day,
+}
+import ./rules/career { Career }
+import ./rules/memory { Memory, puppy_school }
 import ./rules/quirks { practice_scenes }
+import ./rules/workday { route_on }
 import ./rules/scene { Partner, Scene }
 import ./rules/schooling { career_of, curb, fully_schooled, lake, schooled_in }
 
@@ -9,6 +15,7 @@ with test_tabs
 const trainers_vest = TestColor { r: 0xf5, g: 0xc3, b: 0x31, a: 255 }
 const pips_coat = TestColor { r: 0x8a, g: 0x5f, b: 0xb0, a: 255 }
 const trainers_cap = TestColor { r: 0x3d, g: 0x6b, b: 0x58, a: 255 }
+const trainers_skin = TestColor { r: 0xe8, g: 0xb4, b: 0x8c, a: 255 }
 const leaves = TestColor { r: 0x3f, g: 0x8a, b: 0x55, a: 255 }
 const pips_hair = TestColor { r: 0xc8, g: 0x62, b: 0x2c, a: 255 }
 const amaras_hair = TestColor { r: 0x24, g: 0x1b, b: 0x1a, a: 255 }
@@ -263,7 +270,7 @@ fn color_in(tab: BrowserTab, canvas: BoundingBox, along: F64, up: F64) -> TestCo
 
 test "her No doesn't touch Wen's height label, on a desk or a phone" {
   set_time_limit(120s)
-  tab = open_at_work(fully_schooled(), career_of(fully_schooled(), 1))
+  tab = after_good_days(1)
   tab.resize(each(1280, 320), 800)
   tab.click("Set off on day 2")
   wait(5s)
@@ -279,4 +286,156 @@ test "her No doesn't touch Wen's height label, on a desk or a phone" {
   }
 
   expect columns.starts_with("#") and columns.contains("  ") and columns.ends_with("#")
+}
+
+// The camera keeps a trainer who follows at one place, and on the side path he's higher up.
+fn is_followed(tab: BrowserTab) -> Bool {
+  [80.0, 115.0, 135.0, 155.0, 175.0, 195.0].any(up => color_now(tab, -334.0, up) == trainers_vest)
+}
+
+// This looks for his vest along the whole path.
+fn shows_the_trainer(tab: BrowserTab) -> Bool {
+  for along in -720..720 by 10 {
+    if color_now(tab, F64(along), 115.0) == trainers_vest { return true }
+  }
+
+  false
+}
+
+// At the finish, the banner ends 21 cm short of the middle of the picture.
+fn is_met_at_the_finish(tab: BrowserTab) -> Bool {
+  canvas = tab.bounding_box(css(".stage canvas"))
+  color_in(tab, canvas, -30.0, 250.0) == banner
+    and color_in(tab, canvas, 29.0, 115.0) == trainers_vest
+}
+
+test "the trainer waves them off on a solo day, and on no other" {
+  days = each(2, 3)
+  tab = after_good_days(days)
+  tab.set_reduced_motion(true)
+  expect (color_at(tab, -302.0, 182.0) == trainers_skin) == (days == 3) and is_followed(tab)
+  promise = if days == 3 { "meet them at the finish" } else { "be right behind them" }
+  expect tab.has_text(css("main"), "You can only watch, and the trainer will {promise}.")
+}
+
+test "he follows her all through her first three days, and nowhere on her fourth" {
+  set_time_limit(120s)
+  day = each(1..=4)
+  tab = after_good_days(day - 1)
+  tab.click("Set off on day {day}")
+
+  // These waits end as she nears each stop, waits there, and is on her way to the next.
+  for _ in 0..8 {
+    for pause in [1s, 4s, 4s] {
+      wait(pause)
+      expect is_followed(tab) == (day < 4)
+    }
+
+    wait(500ms)
+  }
+
+  wait(1s)
+  expect walk_tally(tab) == ["8", "0", "0"]
+  expect is_followed(tab) == (day < 4) and is_met_at_the_finish(tab) == (day == 4)
+}
+
+test "a solo day that's skipped ends with him past the banner, on a desk or a phone" {
+  tab = after_good_days(3)
+  tab.resize(each(1280, 320), 800)
+  work_day(tab, 4)
+  wait(1500ms)
+  expect is_met_at_the_finish(tab) and not tab.overflows_horizontally(css("html"))
+}
+
+test "he faces them at the finish, with his hand down" {
+  tab = after_good_days(3)
+  work_day(tab, 4)
+
+  // The peak of his cap shows which way he's looking.
+  expect color_at(tab, 23.0, 164.0) == trainers_cap and color_now(tab, 57.0, 164.0) != trainers_cap
+  expect color_now(tab, -3.0, 149.0) != trainers_skin
+}
+
+fn choose_stop(tab: BrowserTab, position: Int) {
+  tab.click(css(".call:nth-child({position + 1})"))
+  wait(1500ms)
+}
+
+test "a reopened stop has the trainer if its walk did, and he still follows her at school" {
+  set_time_limit(120s)
+  tab = after_good_days(3)
+  work_day(tab, 4)
+  tab.reload()
+  tab.set_frame_rate(2)
+  for step in ["At work", "Reopen day 3"] { tab.click(step) }
+  choose_stop(tab, 0)
+  expect is_followed(tab) and shows_the_trainer(tab)
+  tab.click("Reopen day 4")
+  choose_stop(tab, 0)
+  expect tab.is_visible("Day 4 with Amara, solo") and not shows_the_trainer(tab)
+  for step in ["Her mind", "Practice", "Start the walk", "Graduation", "Hand over the harness"] {
+    tab.click(step)
+    wait(2s)
+    expect is_followed(tab)
+  }
+}
+
+test "a needless refusal doesn't bring him back" {
+  set_time_limit(120s)
+  var wary = schooled_in([lake(80)])
+  _ = wary.forget(puppy_school)
+  tab = open_at_work(wary, career_of(fully_schooled(), 4))
+  tab.click("Set off on day 5")
+  for _ in 0..8 {
+    wait(5s)
+    expect not shows_the_trainer(tab)
+    wait(4500ms)
+  }
+
+  expect walk_tally(tab) == ["4", "0", "4"]
+}
+
+fn is_blocked(tab: BrowserTab) -> Bool { color_now(tab, -42.0, 80.0) == trainers_vest }
+
+test "on a solo day he still blocks each hazard that she misses, on the walk and in its report" {
+  set_time_limit(120s)
+  tab = open_at_work(Memory(), career_of(fully_schooled(), 3))
+  tab.click("Set off on day 4")
+  for stop in route_on(4) {
+    wait(5500ms)
+    expect is_blocked(tab) == stop.is_hazard() and not is_followed(tab)
+    wait(3500ms)
+    expect not is_followed(tab)
+    wait(500ms)
+  }
+
+  wait(1s)
+  expect walk_tally(tab) == ["4", "4", "0"] and is_met_at_the_finish(tab)
+  for position, stop in route_on(4) {
+    choose_stop(tab, position)
+    expect is_blocked(tab) == stop.is_hazard() and not is_followed(tab)
+  }
+}
+
+test "a walk stays solo when another tab starts over, and the new puppy is followed" {
+  set_time_limit(120s)
+  (tab, other) = (after_good_days(10), another_tab())
+  tab.click("Set off on day 11")
+  start_over_in(other)
+  other.close()
+  for _ in 0..8 {
+    wait(5s)
+    expect tab.is_visible("Day 11 with Wen, solo") and not is_followed(tab)
+    wait(4500ms)
+  }
+
+  wait(1s)
+  expect tab.is_visible("Day 11 with Wen, solo") and is_met_at_the_finish(tab)
+
+  // She's taught at once, and earns her own diploma.
+  tab.store(:local, "dog", save_of(fully_schooled(), Career().for_next_puppy()))
+  walk_graduation(tab)
+  for step in ["At work", "Set off on day 1"] { tab.click(step) }
+  wait(5s)
+  expect tab.is_visible("Day 1 with Amara") and is_followed(tab)
 }

@@ -99,9 +99,12 @@ fn voice_line() -> Text {
 }
 
 fn present_shot() -> Shot {
-  current =
-    @outing else return lone_shot(Scene { kind: :path, partner: handler_on(@next_day) }, :posing)
-  shot = shot_for(current, @inspected)
+  current = @outing else {
+    doorstep = Scene { kind: :path, partner: handler_on(@next_day) }
+    return Shot { ..lone_shot(doorstep, :posing), is_solo: @is_next_solo }
+  }
+
+  shot = Shot { ..shot_for(current, @inspected), is_solo: @is_solo }
   if shot.beat == :finished and @is_gold_day {
     Shot { ..shot, beat: :celebrating(:gold_harness) }
   } else {
@@ -154,7 +157,11 @@ view Briefing() {
     <header><h2>{title_of(@next_day, @is_next_solo)}</h2><SetOffButton/></header>
     <p>
       "{handler.label} is {handler.height} cm tall, and is relying on {kennel.name} at eight stops. "
-      "You can only watch, and the trainer will be right behind them."
+      if @is_next_solo {
+        "You can only watch, and the trainer will meet them at the finish."
+      } else {
+        "You can only watch, and the trainer will be right behind them."
+      }
     </p>
     <p>"A day is walked only once, and goes in her record as she sets off."</p>
   </section>

@@ -1,7 +1,8 @@
 import test_tabs { BrowserTab, css, open_tab, wait }
 import ./playing {
-  another_tab, walk_tally, expect_reasons, expect_tally, nearly_ready, open_at_work, open_with,
-  save_of, saved_lessons, work_day, saved_dog, start_over_in, walk_graduation,
+  after_good_days, another_tab, walk_tally, expect_reasons, expect_tally, nearly_ready,
+  open_at_work, open_with, save_of, saved_lessons, work_day, saved_dog, start_over_in,
+  walk_graduation,
 }
 import ./rules/career { Career }
 import ./rules/decision { decide }
@@ -231,10 +232,6 @@ test "starting over in either tab closes a day's report" {
   work_day(tab, 1)
   start_over_in(if each(true, false) { tab } else { another_tab() })
   expect diploma_in(tab) is none and not tab.is_visible("Day 1 with Amara")
-}
-
-fn after_good_days(days: Int) -> BrowserTab {
-  open_at_work(fully_schooled(), career_of(fully_schooled(), days))
 }
 
 test "no heading says solo until the day after she earns the harness" {

@@ -2,10 +2,17 @@
 import ../rules/scene { Partner }
 import ./dog { Coat, Dog, Mood }
 import ./pen { Pen, ink, paper }
-import ./people { Figure, Person }
-import ./staging { Beat, Places }
+import ./people { Figure, Gesture, Person }
+import ./staging { Beat, Places, Spot }
 
-pub data Party { partner: Partner, coat: Coat, has_gold_harness: Bool, beat: Beat, places: Places }
+pub data Party {
+  partner: Partner,
+  coat: Coat,
+  has_gold_harness: Bool,
+  is_solo: Bool,
+  beat: Beat,
+  places: Places,
+}
 
 fn mood_in(beat: Beat) -> Mood {
   match beat {
@@ -27,15 +34,16 @@ table figure_of(partner: Partner) -> Figure {
 
 fn Party.is_blocked(self) -> Bool { @beat is :waiting(outcome) and outcome.trainer_steps_in }
 
-pub fn Party.draw_trainer(self, pen: Pen) {
-  spot = @places.trainer
-  is_facing_them = spot.x > @places.dog.x and spot.pace < 0.5
-  person = Person {
-    figure: :trainer,
-    gesture: if is_facing_them { :halting } else { :at_ease },
-    stride: spot.x / 34.0,
-    pace: spot.pace,
+pub fn Party.draw_trainer(self, pen: Pen, spot: Spot, seconds: F64) {
+  is_running_back = @is_solo and @is_blocked()
+  is_facing_them = is_running_back or (spot.x > @places.dog.x and spot.pace < 0.5)
+  gesture: Gesture = if @is_solo and not is_running_back {
+    if @beat == :posing { :waving(seconds) } else { :at_ease }
+  } else {
+    if is_facing_them { :halting } else { :at_ease }
   }
+
+  person = Person { figure: :trainer, gesture, stride: spot.x / 34.0, pace: spot.pace }
 
   pen.at(
     spot.x,
@@ -94,8 +102,8 @@ pub fn Party.draw_speech(self, pen: Pen, elapsed: F64) {
     else => {}
   }
 
-  if @is_blocked() and elapsed > 0.3 {
-    pen.at(@places.trainer.x, -186.0, () => draw_bubble(pen, "Stop!", "#b5372b"))
+  if @is_blocked() and elapsed > 0.3 and @places.trainer is some(trainer) {
+    pen.at(trainer.x, -186.0, () => draw_bubble(pen, "Stop!", "#b5372b"))
   }
 }
 

@@ -18,7 +18,7 @@ pub table Figure | skin: Str | hair: Str | coat: Str | sleeve: Str | trousers: S
   trainer        | "#e8b48c" | "#d9d5cc" | "#f5c331" | "#3d6b58"   | "#47524c"
 }
 
-pub type Gesture = holding_on | at_ease | halting
+pub type Gesture = holding_on | at_ease | halting | waving(seconds: F64)
 
 pub data Person { figure: Figure, gesture: Gesture, stride: F64, pace: F64 }
 
@@ -52,10 +52,11 @@ fn Person.draw_arm(self, pen: Pen) {
     :holding_on => ("0 -104", grip_x, grip_y)
     :at_ease => ("-6 -108", 2.0 - @stride.sin() * 18.0 * @pace, -82.0)
     :halting => ("36 -120", 44.0, -148.0)
+    :waving(seconds) => ("40 -136", 44.0 + (seconds * 7.0).sin() * 10.0, -182.0)
   }
 
   pen.line("M-2 -132 Q{elbow} {x} {y}", @figure.sleeve, 11.0)
-  if @gesture == :halting {
+  if @gesture is :halting | :waving(_) {
     pen.oval(x + 1.0, y - 7.0, 6.0, 9.5, @figure.skin)
   } else {
     pen.dot(x + 1.0, y + 2.0, 6.0, @figure.skin)

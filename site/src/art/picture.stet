@@ -69,6 +69,7 @@ fn Frame.draw_present_stop(self, pen: Pen) {
     partner: scene.partner,
     coat: @coat,
     has_gold_harness: @has_gold_harness,
+    is_solo: @shot.is_solo,
     beat: @shot.beat,
     places: @shot.places(@elapsed),
   }
@@ -85,7 +86,10 @@ fn Frame.draw_present_stop(self, pen: Pen) {
 }
 
 fn Frame.draw_walkers(self, pen: Pen, walkers: Party, is_in_layer: fn(Spot) -> Bool) {
-  if is_in_layer(walkers.places.trainer) { walkers.draw_trainer(pen) }
+  if walkers.places.trainer is some(spot) and is_in_layer(spot) {
+    walkers.draw_trainer(pen, spot, @seconds)
+  }
+
   if is_in_layer(walkers.places.partner) { walkers.draw_partner(pen) }
   if is_in_layer(walkers.places.dog) { walkers.draw_dog(pen, @seconds) }
 }

@@ -20,6 +20,12 @@ const harness_length = 60.0
 const trainer_gap = 195.0
 const blocking_place = -26.0
 
+// On a solo day the trainer is up ahead. The first is just past the banner, from the last stop, and
+// the second is beyond the edge of the widest picture.
+const meeting_place = 890.0
+const out_of_sight = 1100.0
+const dash_seconds = 0.8
+
 pub type Prize = diploma | gold_harness
 
 pub type Beat =
@@ -32,7 +38,13 @@ pub type Beat =
   | celebrating(Prize)
 
 // What's happening, and at which of a walk's stops.
-pub data Shot { stops: List<Scene>, position: Size = 0, beat: Beat, has_finish: Bool = true }
+pub data Shot {
+  stops: List<Scene>,
+  position: Size = 0,
+  beat: Beat,
+  has_finish: Bool = true,
+  is_solo: Bool = false,
+}
 
 // A scene by itself, which is no part of a walk.
 pub fn lone_shot(scene: Scene, beat: Beat) -> Shot {
@@ -54,7 +66,9 @@ pub fn shot_of(walk: Walk) -> Shot {
 
 // `pace` is 0 for someone who's standing, and 1 at full stride.
 pub data Spot { x: F64, y: F64 = 0.0, pace: F64 = 0.0 }
-pub data Places { dog: Spot, partner: Spot, trainer: Spot }
+
+// The trainer is none while he's out of sight.
+pub data Places { dog: Spot, partner: Spot, trainer: Spot? }
 
 // Those on the side path are further off, and so look smaller.
 pub fn Spot.scale(self) -> F64 { 1.0 + min(@y, 0.0) / 600.0 }
@@ -67,13 +81,38 @@ pub fn Shot.places(self, seconds: F64) -> Places {
     result.are_clear_of(@scene())
   }
 
-  match @beat {
+  followed = match @beat {
     :approaching => approach(seconds)
     :waiting(outcome) if outcome.trainer_steps_in => step_in(seconds)
     :posing | :imagining(_) | :waiting(_) => in_file(waiting_place, 0.0)
     :leaving(outcome, _) => leave(@scene(), outcome, seconds)
     :finished | :celebrating(_) => in_file(stop_spacing + entrance, 0.0)
   }
+
+  if @is_solo { Places { ..followed, trainer: @solo_trainer(seconds) } } else { followed }
+}
+
+// He sees them off, and goes on to the finish. Only a missed hazard brings him back, since he has
+// to step in before harm on any day.
+fn Shot.solo_trainer(self, seconds: F64) -> Spot? {
+  is_last_stop = @position + 1 == @stops.size
+  post = if is_last_stop { meeting_place } else { out_of_sight }
+  match @beat {
+    :posing => Spot { x: waiting_place - trainer_gap }
+    :waiting(outcome) if outcome.trainer_steps_in =>
+      dash(@scene(), post, 1.0 - seconds / dash_seconds)
+    :leaving(outcome, _) if outcome.trainer_steps_in and seconds < dash_seconds =>
+      dash(@scene(), post, seconds / dash_seconds)
+    else => if is_last_stop { Spot { x: meeting_place } } else { none }
+  }
+}
+
+// `away` is 0 where he blocks the path, and 1 at his post. He crosses to the side path before he
+// runs along it.
+fn dash(scene: Scene, post: F64, away: F64) -> Spot {
+  x = mix(blocking_place, post, ease((away - 0.25) / 0.75))
+  pace = (min(away, 1.0 - away) * 10.0).clamp(0.0, 1.0)
+  Spot { x, y: side_path(scene, x) * ease(away * 4.0), pace }
 }
 
 // Whatever she was taught, and at every moment of the walk, nobody stands in a hazard.
@@ -88,7 +127,7 @@ pub proof fn trainer_minds_his_head(walk: Walk, seconds: F64) {
     walk.scene().size - trainer_height < 5,
     is_within_a_lifetime(seconds)
 
-  claim shot_of(walk).places(seconds).trainer.is_clear_of(walk.scene())
+  claim shot_of(walk).places(seconds).trainer_is_clear_of(walk.scene())
 }
 
 // If she goes ahead at a hazard, the trainer is between her and it within a second. At any other
@@ -101,14 +140,22 @@ pub proof fn trainer_blocks_the_way(walk: Walk, made: Decision, seconds: F64) {
 
   spec places = shot_of(walk).places(seconds)
   claim if made.scene.is_hazard() and made.choice() == :go {
-    places.partner.x < places.dog.x < places.trainer.x < 0.0 and places.trainer.y == places.dog.y
+    places.is_blocked()
   } else {
-    places.trainer.x < places.dog.x
+    places.trainer is some(trainer) and trainer.x < places.dog.x
   }
 }
 
+spec fn Places.is_blocked(self) -> Bool {
+  @trainer is some(trainer) and @partner.x < @dog.x < trainer.x < 0.0 and trainer.y == @dog.y
+}
+
 spec fn Places.are_clear_of(self, scene: Scene) -> Bool {
-  @dog.is_clear_of(scene) and @partner.is_clear_of(scene) and @trainer.is_clear_of(scene)
+  @dog.is_clear_of(scene) and @partner.is_clear_of(scene) and @trainer_is_clear_of(scene)
+}
+
+spec fn Places.trainer_is_clear_of(self, scene: Scene) -> Bool {
+  if @trainer is some(trainer) { trainer.is_clear_of(scene) } else { true }
 }
 
 // It's short of the scene, beyond it, or right out on the side path.
@@ -134,9 +181,7 @@ fn approach(seconds: F64) -> Places {
 
 // She sets off, and the trainer sprints round in front of her.
 fn step_in(seconds: F64) -> Places {
-  claim if seconds >= 1.0 and is_within_a_lifetime(seconds) {
-    result.partner.x < result.dog.x < result.trainer.x < 0.0
-  }
+  claim if seconds >= 1.0 and is_within_a_lifetime(seconds) { result.is_blocked() }
 
   progress = ease(seconds / 0.55)
   pace = min((1.0 - progress) * 5.0, 1.0)
@@ -151,14 +196,15 @@ fn leave(scene: Scene, outcome: Outcome, seconds: F64) -> Places {
   }
 
   claim if is_within_a_lifetime(seconds) and is_too_low_for_trainer(scene) {
-    result.trainer.is_clear_of(scene)
+    result.trainer_is_clear_of(scene)
   }
 
   start = if outcome.trainer_steps_in { caught_place } else { waiting_place }
   progress = ((seconds - 0.6) / 2.5).clamp(0.0, 1.0)
   var places = in_file(mix(start, stop_spacing + entrance, progress), min(progress * 20.0, 1.0))
-  if outcome.trainer_steps_in and places.trainer.x < blocking_place {
-    places.trainer = Spot { x: blocking_place }
+  var trainer = Spot { x: places.dog.x - trainer_gap, pace: places.dog.pace }
+  if outcome.trainer_steps_in and trainer.x < blocking_place {
+    trainer = Spot { x: blocking_place }
   }
 
   places.dog.y = footing(scene, outcome.walks_through, places.dog.x)
@@ -166,20 +212,19 @@ fn leave(scene: Scene, outcome: Outcome, seconds: F64) -> Places {
 
   // A trainer who has blocked the path backs onto the side path as the others go by. He's all the
   // way over by the time that he reaches the scene.
-  prove if is_within_a_lifetime(seconds) and places.trainer.x >= -10.0 {
+  prove if is_within_a_lifetime(seconds) and trainer.x >= -10.0 {
     (places.dog.x - start) / 190.0 >= 1.0
   }
 
   follows_through = outcome.walks_through and not is_too_low_for_trainer(scene)
-  places.trainer.y =
-    footing(scene, follows_through, places.trainer.x) * ease((places.dog.x - start) / 190.0)
+  trainer.y = footing(scene, follows_through, trainer.x) * ease((places.dog.x - start) / 190.0)
   prove if is_within_a_lifetime(seconds)
       and not follows_through
-      and -10.0 <= places.trainer.x <= span(scene) + 10.0 {
-    places.trainer.y < -80.0
+      and -10.0 <= trainer.x <= span(scene) + 10.0 {
+    trainer.y < -80.0
   }
 
-  places
+  Places { ..places, trainer }
 }
 
 fn is_too_low_for_trainer(scene: Scene) -> Bool {
