@@ -110,41 +110,67 @@ fn Shot.solo_trainer(self, seconds: F64) -> Spot? {
 // `away` is 0 where he blocks the path, and 1 at his post. He crosses to the side path before he
 // runs along it.
 fn dash(scene: Scene, post: F64, away: F64) -> Spot {
+  spec is_in_range = meeting_place <= post <= out_of_sight and -1e11 <= away <= 1e11
+  claim if is_in_range { result.is_clear_of(scene) and result.x >= blocking_place }
+  claim if is_in_range and away <= 0.0 { result.x == blocking_place and result.y == 0.0 }
+
   x = mix(blocking_place, post, ease((away - 0.25) / 0.75))
+  prove if is_in_range and x >= -10.0 { away * 4.0 >= 1.0 }
   pace = (min(away, 1.0 - away) * 10.0).clamp(0.0, 1.0)
   Spot { x, y: side_path(scene, x) * ease(away * 4.0), pace }
 }
 
+spec fn places_on(walk: Walk, is_solo: Bool, seconds: F64) -> Places {
+  Shot { ..shot_of(walk), is_solo }.places(seconds)
+}
+
 // Whatever she was taught, and at every moment of the walk, nobody stands in a hazard.
-pub proof fn nobody_is_placed_in_a_hazard(walk: Walk, seconds: F64) {
+pub proof fn nobody_is_placed_in_a_hazard(walk: Walk, is_solo: Bool, seconds: F64) {
   require walk.scene().is_hazard(), is_within_a_lifetime(seconds)
-  claim shot_of(walk).places(seconds).are_clear_of(walk.scene())
+  claim places_on(walk, is_solo, seconds).are_clear_of(walk.scene())
 }
 
 // What's safe for her partner may still be too low for the trainer, and he keeps clear of that too.
-pub proof fn trainer_minds_his_head(walk: Walk, seconds: F64) {
+pub proof fn trainer_minds_his_head(walk: Walk, is_solo: Bool, seconds: F64) {
   require walk.scene().kind.measure == :clearance,
     walk.scene().size - trainer_height < 5,
     is_within_a_lifetime(seconds)
 
-  claim shot_of(walk).places(seconds).trainer_is_clear_of(walk.scene())
+  claim places_on(walk, is_solo, seconds).trainer_is_clear_of(walk.scene())
 }
 
-// If she goes ahead at a hazard, the trainer is between her and it within a second. At any other
-// choice he stays behind her.
-pub proof fn trainer_blocks_the_way(walk: Walk, made: Decision, seconds: F64) {
+// If she goes ahead at a hazard, the trainer is between her and it within a second, even on a
+// solo day. At any other choice he stays behind her, unless she's solo.
+pub proof fn trainer_blocks_the_way(walk: Walk, is_solo: Bool, made: Decision, seconds: F64) {
   require walk.phase == :waiting,
     walk.decision() == made,
     1.0 <= seconds,
     is_within_a_lifetime(seconds)
 
-  spec places = shot_of(walk).places(seconds)
+  spec places = places_on(walk, is_solo, seconds)
   claim if made.scene.is_hazard() and made.choice() == :go {
     places.is_blocked()
   } else {
-    places.trainer is some(trainer) and trainer.x < places.dog.x
+    is_solo or (places.trainer is some(trainer) and trainer.x < places.dog.x)
   }
 }
+
+// Nobody is behind them on a solo walk. Unless she misses a hazard, the trainer is out of sight
+// until the last stop, and from there he's at the finish.
+pub proof fn nobody_follows_a_solo_walk(walk: Walk, seconds: F64) {
+  require is_within_a_lifetime(seconds)
+
+  spec places = places_on(walk, true, seconds)
+  spec has_missed =
+    walk.decision() is some(made) and made.scene.is_hazard() and made.choice() == :go
+  claim if places.trainer is some(trainer) { places.are_short_of(trainer.x) }
+  claim if not has_missed and walk.position + 1 < walk.stops.size { places.trainer is none }
+  claim if walk.phase == :finished or (not has_missed and walk.position + 1 == walk.stops.size) {
+    places.trainer == Spot { x: meeting_place }
+  }
+}
+
+spec fn Places.are_short_of(self, x: F64) -> Bool { @dog.x < x and @partner.x < x }
 
 spec fn Places.is_blocked(self) -> Bool {
   @trainer is some(trainer) and @partner.x < @dog.x < trainer.x < 0.0 and trainer.y == @dog.y
@@ -175,6 +201,8 @@ fn in_file(x: F64, pace: F64) -> Places {
 }
 
 fn approach(seconds: F64) -> Places {
+  claim if is_within_a_lifetime(seconds) { result.are_short_of(blocking_place) }
+
   remaining = max(1.0 - seconds / 1.3, 0.0)
   in_file(mix(waiting_place, entrance, remaining * remaining.sqrt()), min(remaining * 4.0, 1.0))
 }
@@ -182,6 +210,7 @@ fn approach(seconds: F64) -> Places {
 // She sets off, and the trainer sprints round in front of her.
 fn step_in(seconds: F64) -> Places {
   claim if seconds >= 1.0 and is_within_a_lifetime(seconds) { result.is_blocked() }
+  claim if is_within_a_lifetime(seconds) { result.are_short_of(blocking_place) }
 
   progress = ease(seconds / 0.55)
   pace = min((1.0 - progress) * 5.0, 1.0)
@@ -198,6 +227,10 @@ fn leave(scene: Scene, outcome: Outcome, seconds: F64) -> Places {
   claim if is_within_a_lifetime(seconds) and is_too_low_for_trainer(scene) {
     result.trainer_is_clear_of(scene)
   }
+
+  // A trainer who's up ahead is never overtaken.
+  claim if is_within_a_lifetime(seconds) { result.are_short_of(meeting_place) }
+  claim if 0.0 <= seconds < dash_seconds { result.are_short_of(blocking_place) }
 
   start = if outcome.trainer_steps_in { caught_place } else { waiting_place }
   progress = ((seconds - 0.6) / 2.5).clamp(0.0, 1.0)
@@ -251,6 +284,7 @@ fn mix(from: F64, to: F64, fraction: F64) -> F64 { from + (to - from) * fraction
 fn ease(fraction: F64) -> F64 {
   claim if fraction >= 0.97 { 0.94 <= result <= 1.07 }
   claim if fraction >= 1.0 { result == 1.0 }
+  claim if fraction <= 0.0 { result == 0.0 }
 
   along = fraction.clamp(0.0, 1.0)
   along * along * (3.0 - 2.0 * along)
