@@ -75,7 +75,7 @@ She never sees what's really dangerous. That's water over 15 cm deep, a drop of 
 - **Only tested.** That the page shows those counts, and each grade's verdict, diploma and cap.
 
 ### A trainer always steps in before harm
-- **Proved.** A hazard is just what the limits above say. Whatever she was taught, no decision's outcome is to walk through one, and the trainer steps in just when she goes ahead at one. After a second of her waiting there, he stands between her and it. At no moment is the dog, her partner or the trainer placed in the hazard of the stop that they're at. He also goes round anything overhead that's too low for him, though her partner fits under it.
+- **Proved.** A hazard is just what the limits above say. Whatever she was taught, no decision's outcome is to walk through one, and the trainer steps in just when she goes ahead at one. After a second of her waiting there, he stands between her and it. At no moment is the dog, her partner or the trainer placed in the hazard of the stop that they're at. He also goes round anything overhead that's too low for him, though her partner fits under it. All of this holds on a solo day too.
 - **Only tested.** That the picture draws people where they're placed, and scenes at their true depths and heights. The tests read a few points of it. They find the top of each person's head within 3 cm of their height, and the trainer's cap below a 180 cm branch as he walks under it.
 
 ### Every day can be won
@@ -87,6 +87,11 @@ She never sees what's really dangerous. That's water over 15 cm deep, a drop of 
 - **Proved.** Her run is the number of good days since her last bad one. The harness comes with the first three in a row, and later days can't take it away.
 - **Only tested.** That these reach the browser's storage and come back, and that her other saves leave them alone. That two tabs take different days, that a day which can't be saved is taken back and isn't begun, and that Graduation remembers which puppy set off. That the walk which you watch or skip is the one that was saved, though another tab changes her lessons, and that it gives nothing away. The table, its totals, the reopened reports, and the harness in the picture.
 
+### She goes solo once she has the harness
+- **Proved.** `Career.is_solo` says yes of a day just when three good days in a row came before it. That's just when she had the harness as she set off, and neither that day nor any later one changes the answer. The day that `Career.work` records depends only on its number and her lessons, so going solo changes no choice, count or reason in it.
+- **Proved.** At no moment of a solo walk is the trainer placed behind her or her handler. Unless she has missed the hazard at the stop that they're at, he has no place in the picture before the last stop, and from there he stands at one spot up ahead. Every solo walk ends with him on that spot.
+- **Only tested.** That the headings, the briefing and the picture are told which days are solo, and that a walk stays solo when another tab starts over. That the spot is just past the banner, and in view at 320 px. His wave, and which way he faces.
+
 ### Working never changes her lessons
 - **Proved.** Nothing at work calls `Memory.teach`, `Memory.forget` or `Memory.undo`, by the claims on inspecting above. `Pupil.set_off`, which adds the day, alters only her career.
 - **Only tested.** That she really keeps her lessons, since the code that saves a day, or takes back one that couldn't be saved, could replace them without those calls. The tests compare them after a day, after a day that couldn't be saved, after Graduation, and after looking at her record.
@@ -96,13 +101,13 @@ The proofs about the whole page rest on Stet's experimental model of vars and ha
 
 It's proved that each of the trainer's notes has a scene that she gets wrong, and that he has none just when she gets every practice scene right. Which habit he blames is only tested, and so are the list of practice scenes, the rehearsal of her mistakes, the graduation route and the planner.
 
-The notice of an unreadable save, the fit at 320 px and the finish banner are only tested. So are the lessons' colors, which the tests look up in the style sheets, since they can't read pixels outside a canvas.
+The notice of an unreadable save, the fit at 320 px, the gap between her "No." and Wen's height label, and the finish banner are only tested. So are the lessons' colors, which the tests look up in the style sheets, since they can't read pixels outside a canvas.
 
 No test can hear the browser's own speech, and nobody has listened to it. The tests listen to a stand-in for it, which falls silent on every way out of Graduation, and check that the walk goes on with the real one.
 
 ## The code
 
-- site/src/rules has the rules and their claims, with no vars or views. Start with decision.stet. For her working life, workday.stet draws the routes, winning.stet proves that they can be won, and career.stet has her diploma and record.
+- site/src/rules has the rules and their claims, with no vars or views. Start with decision.stet. For her working life, workday.stet draws the routes, winning.stet proves that they can be won, and career.stet has her diploma, her record and which days are solo.
 - site/src/art draws the picture. There, staging.stet says where everyone stands.
 - site/src has the screens, and kennel.stet keeps the dog and the latest Forget.
 
