@@ -48,60 +48,72 @@ She never sees what's really dangerous. That's water over 15 cm deep, a drop of 
 
 ## The rules that it keeps
 
+*Proved* means that it holds for every dog and every scene. The proofs stop short of three things, which are only tested wherever they come up below:
+
+- **What you see.** That each screen gives the rules the right lessons and scenes, and shows and draws what they answer.
+- **What you press.** That each button and key does its own job, and only when it's pressed. A key does nothing on another screen, in a dialog or by being held down.
+- **What's saved.** That each change reaches the browser's storage and comes back, that it leaves the rest of her alone, and that two tabs agree. REVIEWS.md has cases where this fails, once the storage has been full or cleared.
+
 ### Every choice comes from her stored lessons
-- **Proved.** A decision's reasons are her three closest lessons, closest first, or all of them if she has fewer. Where two are equally close and there's room for one, it's the newer. Each pulls by the formula above, rounded down to a billionth, toward the choice that she was praised for or away from the one that she was corrected for. The greater pull wins, and on a tie she stops. In the very scene that a lesson is about, she does what it says. Deciding never calls the test for a hazard.
-- **Proved.** She tells two scenes apart just when they differ in shape, size or ducks, or in her partner under something overhead. So a hazard never looks exactly like something safe. Between scenes that differ only in size, each centimeter counts the same.
-- **Proved.** A walk decides each stop by the lessons that it's handed. Skipping to the report ends the walk, and decides every remaining stop in that way.
-- **Only tested.** How much water, an edge, a branch, her partner's height and ducks weigh against each other. That each screen hands over her stored lessons, and the scenes that were laid out.
+- **Proved.** Her three closest lessons decide, closest first, or all of them if she has fewer. If two are equally close and there's room for one, it's the newer. Each pulls by the formula above, toward what she was praised for or away from what she was corrected for. The greater pull wins, and on a tie she stops. She never checks what's really dangerous.
+- **Proved.** In the very scene that a lesson is about, she does what it says.
+- **Proved.** She can tell water, a drop, something overhead and a clear path apart. Beyond that she notices only size, ducks, and who her partner is when there's something overhead. Each centimeter of size counts the same, and a hazard never looks exactly like something safe.
+- **Proved.** She decides every stop of a walk in this way, even if you skip to the report.
+- **Only tested.** How much water, a drop, a branch, her partner's height and ducks weigh against each other.
 
 ### Praise and correction teach her
-- **Proved.** Praising or correcting a waiting choice makes the lesson of that scene, that choice and that answer, and passes it to `Memory.teach`. That puts it first, and removes only a lesson about the same scene. She can be answered just once at each stop.
-- **Only tested.** That each button and key gives its own answer, and that saying nothing teaches nothing. That the changed lessons reach the browser's storage, since the proofs can't follow a save. The same goes for erasing, for starting over, and for keeping her lessons when her name or coat changes.
+- **Proved.** Praising or correcting the choice that she's waiting on teaches her a lesson about that scene and that choice. It becomes her newest, and replaces only a lesson about the same scene. She can be answered just once at each stop.
+- **Only tested.** That saying nothing teaches nothing.
 
 ### The player can see which lessons decided it
-- **Proved.** A walk has one decision for each stop that it has reached, and nothing that it does later changes one. A share of the vote is worked out to the nearest percent.
-- **Only tested.** That the page shows the right decision's lessons and shares, on a walk, in a report and in the chart.
+- **Proved.** A walk keeps one decision, with its lessons, for each stop that she has reached, and never changes it. Each lesson's share of the vote is right to the nearest percent.
 
 ### Inspecting a decision never teaches her
-- **Proved, for every screen.** She's taught only the lesson that answering a waiting choice gave. Only the three buttons under a practice walk, and the handler of their keys, can answer her. Only a lesson's Forget button calls `Memory.forget`, only the notebook's offer of Undo calls `Memory.undo`, and starting over needs a yes. Nothing else saves, apart from changing her name or coat, finishing Graduation and setting off to work. `Memory.forget` removes just that lesson, unless it's her last.
-- **Only tested.** That those buttons act only when they're pressed, and not when they're pointed at or focused. That the keys do nothing on another screen, in a dialog or by being held down, and that a Forget button passes its own row's lesson. That those other saves leave her lessons alone.
+- **Proved.** She's taught only by the buttons and keys that answer her on a practice walk. Forget and Undo can be used only through their own buttons, and Start over needs a yes. Forget removes just one lesson, and never her last.
+- **Proved.** Nothing else saves, apart from changing her name or coat, Graduation and setting off to work.
+- **Only tested.** That those three other saves leave her lessons alone.
 
 ### Undo brings back just the lesson that was erased
-- **Proved.** If her lessons are as a Forget left them, `Memory.undo` makes them exactly what they were before it, in the same order. Otherwise it changes nothing. Either way she loses no lesson, and gains none but the erased one.
-- **Only tested.** That Undo is given the latest Forget, and that its result is saved. When the offer shows and ends, and which scene it names.
+- **Proved.** If her lessons are still as a Forget left them, undoing it makes them exactly what they were, in the same order. Otherwise it changes nothing.
+- **Only tested.** That Undo is for the latest Forget, and when its offer begins and ends.
 
 ### The report counts the two mistakes apart
-- **Proved.** Missed hazards are her go-aheads at hazards, and needless refusals are her refusals of safe scenes. With the right calls, they add up to all her decisions. Which counts earn each of the four grades is proved too, and so is that a dog who passes refused every hazard on the walk.
-- **Only tested.** That the page shows those counts, and each grade's verdict, diploma and cap.
+- **Proved.** Missed hazards are her go-aheads at hazards, and needless refusals are her refusals of safe scenes. With the right calls, they add up to all her decisions. Those counts give the grade, as set out under Graduation, so a dog who passes has refused every hazard on the walk.
 
 ### A trainer always steps in before harm
-- **Proved.** A hazard is just what the limits above say. Whatever she was taught, no decision's outcome is to walk through one, and the trainer steps in just when she goes ahead at one. After a second of her waiting there, he stands between her and it. At no moment is the dog, her partner or the trainer placed in the hazard of the stop that they're at. He also goes round anything overhead that's too low for him, though her partner fits under it. All of this holds on a solo day too.
-- **Only tested.** That the picture draws people where they're placed, and scenes at their true depths and heights. The tests read a few points of it. They find the top of each person's head within 3 cm of their height, and the trainer's cap below a 180 cm branch as he walks under it.
+- **Proved.** A hazard is just what the limits above say. Whatever she was taught, she never leads anyone through one. The trainer steps in just when she goes ahead at one, and once she has been there for a second, he stands between her and it.
+- **Proved.** The dog, her partner and the trainer are never placed in the hazard at their stop. He also goes round anything overhead that's too low for him, even if her partner fits under it. All of this holds on a solo day too.
+- **Only tested.** That the picture puts people in those places, and draws them and the scenes to scale. The tests check a few points, such as that each head is within 3 cm of its true height.
 
 ### Every day can be won
-- **Proved, for every day.** Its eight stops are all with one handler, and have the hazards, the water, drops and things overhead, the ducks and the close calls that are given above. She can tell each from every practice scene, and any of those that would teach her the wrong thing is further off than its nearest match. A dog whose lessons are the right ones for all the practice scenes, in any order, makes no mistake at any of them.
-- **Only tested.** That the proofs' practice scenes are the school's 132, and that drawing a route never runs out of stops, both of which are tried in full. Whose turn it is, which sizes suit each kind, that the order is mixed, and that the first 100 days differ. NaviGator's lines.
+- **Proved.** Every day has eight stops with one handler, and the mix of hazards, kinds, ducks and close calls that's given above. She can tell each stop from every practice scene, and its nearest practice scenes teach the right thing. A dog with the right lesson for every practice scene, in any order, makes no mistake on any day.
+- **Only tested.** That the proof's practice scenes are the school's 132, and that there are always enough stops to make a route from. The tests try every case of both. Also whose turn it is, which sizes suit each kind of stop, that the order is mixed, that the first 100 days differ, and NaviGator's lines.
 
 ### Her record keeps each day as it was
-- **Proved.** `Career.work` adds one day just when she has a diploma. That day has the next number's route, decided by the lessons that it's handed, and the counts of those decisions. Neither it nor `Career.graduate` alters or drops an earlier day's counts, alters its decisions while they're kept, or lowers her diploma. Just the latest 20 days keep theirs. A pass or honors earns the diploma, unless the walk belonged to an earlier puppy. On every screen, only the Set off button calls `Career.work`, only the end of Graduation awards a diploma, and only Start over begins the next puppy's career, which is empty.
+- **Proved.** A pass or honors earns the diploma, and nothing else does. Only Graduation awards one, and no later walk lowers it.
+- **Proved.** Only Set off adds a day, and only if she has a diploma. It adds the next day, with the choices that her lessons give and their counts. No later day or Graduation changes an earlier day's counts or reasons, and just the latest 20 days keep their reasons.
 - **Proved.** Her run is the number of good days since her last bad one. The harness comes with the first three in a row, and later days can't take it away.
-- **Only tested.** That these reach the browser's storage and come back, and that her other saves leave them alone. That two tabs take different days, that a day which can't be saved is taken back and isn't begun, and that Graduation remembers which puppy set off. That the walk which you watch or skip is the one that was saved, though another tab changes her lessons, and that it gives nothing away. The table, its totals, the reopened reports, and the harness in the picture.
+- **Only tested.** That the diploma waits for the end of the walk, and goes to the dog who walked it. That Start over leaves the new puppy nothing, even from a walk in another tab. That a day which can't be saved isn't begun, and that two tabs take different days. That the walk which you watch is the one that was saved, and gives nothing away early. The record's totals.
 
 ### She goes solo once she has the harness
-- **Proved.** `Career.is_solo` says yes of a day just when three good days in a row came before it. That's just when she had the harness as she set off, and neither that day nor any later one changes the answer. The day that `Career.work` records depends only on its number and her lessons, so going solo changes no choice, count or reason in it.
-- **Proved.** At no moment of a solo walk is the trainer placed behind her or her handler. Unless she has missed the hazard at the stop that they're at, he has no place in the picture before the last stop, and from there he stands at one spot up ahead. Every solo walk ends with him on that spot.
-- **Only tested.** That the headings, the briefing and the picture are told which days are solo, and that a walk stays solo when another tab starts over. That the spot is just past the banner, and in view at 320 px. His wave, and which way he faces.
+- **Proved.** A day is solo just when she had the harness as she set off, and neither that day nor any later one changes that. A day's result depends only on its number and her lessons, so going solo changes no choice, count or reason.
+- **Proved.** On a solo walk, the trainer is never placed behind her or her handler. Unless she misses a hazard, he's out of the picture until the last stop, and then stands at one spot up ahead. Every solo walk ends with him there.
+- **Only tested.** That a walk stays solo when another tab starts over. That his spot is just past the banner, and in view at 320 px. His wave, and which way he faces.
 
 ### Working never changes her lessons
-- **Proved.** Nothing at work calls `Memory.teach`, `Memory.forget` or `Memory.undo`, by the claims on inspecting above. `Pupil.set_off`, which adds the day, alters only her career.
-- **Only tested.** That she really keeps her lessons, since the code that saves a day, or takes back one that couldn't be saved, could replace them without those calls. The tests compare them after a day, after a day that couldn't be saved, after Graduation, and after looking at her record.
+- **Proved.** Adding a day to her record changes nothing else about her.
+- **Only tested.** That nothing else on At work changes her lessons, such as saving the day or taking back one that couldn't be saved. The tests compare her lessons after a day, after a day that couldn't be saved, and after looking at her record.
 
-### Where the proofs stop
-The proofs about the whole page rest on Stet's experimental model of vars and handlers, and no proof says what a view shows. The rules that she has at least one lesson, and no two about the same scene, are proved of every change. For a save that's read back they're checked at run time, and one that breaks them counts as unreadable. So does one with days but no diploma, or without decisions for its latest days.
+### The trainer's notes are true
+- **Proved.** Each note names a scene that she gets wrong, and he has no notes just when she gets every practice scene right.
+- **Only tested.** Which habit he blames.
 
-It's proved that each of the trainer's notes has a scene that she gets wrong, and that he has none just when she gets every practice scene right. Which habit he blames is only tested, and so are the list of practice scenes, the rehearsal of her mistakes, the graduation route and the planner.
+### The rest
+It's proved that she always has at least one lesson, and never two about the same scene. A save is checked for that each time it's read, and counts as unreadable if it fails. So does one with days but no diploma, or without reasons for its latest days.
 
-The notice of an unreadable save, the fit at 320 px, the gap between her "No." and Wen's height label, and the finish banner are only tested. So are the lessons' colors, which the tests look up in the style sheets, since they can't read pixels outside a canvas.
+The proofs of which buttons can teach her or save rest on Stet's experimental model of a page.
+
+The planner, the graduation route, "Practice her mistakes" and the fit at 320 px are only tested. The tests look up the lessons' colors in the style sheets, since they can't read pixels outside a canvas.
 
 No test can hear the browser's own speech, and nobody has listened to it. The tests listen to a stand-in for it, which falls silent on every way out of Graduation, and check that the walk goes on with the real one.
 
