@@ -34,3 +34,31 @@ I saw each of these, and each may be what's wanted.
 - **Should a near miss be worded differently?** Day 5 starts with a sign 150 cm up, and Wen is 149 cm. The page says "A dog fits under it, but Wen doesn't." beside both figures, and doesn't mention the 5 cm of room that she needs.
 - **Is the trainer wanted at a solo day's stops at all?** He runs back to block each hazard that she misses, as SPEC.md asks, though the ticket has nobody following them. At 1366 by 650 px he can also be seen at the finish from the last stop.
 - **Should a solo walk keep its gold harness when another tab starts over?** The heading still says solo, but her harness turns red.
+
+## 2027-01-09, of e830290
+
+This is a second look at the same code, in places that the first review left. The first review's bugs aren't repeated here.
+
+I searched every scene against every three practice lessons for a vote that differs from README.md's formula, and opened three such votes in Chromium, from saves that I wrote. I also tried the planner (eight stops, dragging, "Surprise her" in mid-move), a sorted notebook of all 92 lessons with Forget and Undo, a double press of Forget, Enter held on Praise and on Forget, keys in dialogs and on closed tabs, the browser's Back button, storage that's blocked outright, dark mode, short and sideways screens, and "Practice her mistakes" after working days. I looked at four frames of each Graduation stop.
+
+I found one wrong choice, which is rare, and one blemish. Nothing was lost without a warning. I didn't listen to the speech or try another browser.
+
+### Bugs, worst first
+
+**1. On some tied votes she goes ahead, even at a hazard.**
+- Input: leave a graduate just three lessons, all of them right and none with ducks: go ahead at a puddle 14 cm deep, refuse open water 80 cm deep, and refuse a branch 150 cm up with Theo. Work days 1 to 4, and choose day 4's fourth stop, a trench 39 cm down.
+- Right: she refuses, and the day has no missed hazard. The differences are 263, 329 and 439, and 1/264² is exactly 1/330² + 1/440². README.md gives that formula, says "on a tie she stops", and calls both proved.
+- Seen: "Why she says OK", over OK 50%, No 32% and No 18%, with no word of a tie. The trainer steps in, and her record keeps a missed hazard for day 4.
+- Also seen: with her first lesson, and lessons to refuse curbs of 50 and 80 cm with ducks, she says OK to the same tie at day 16's sixth stop, a curb 11 cm down.
+- It also goes the other way. Leave her three lessons: refuse an 8 cm puddle with ducks, go ahead at a 5 cm puddle with ducks, and go ahead under a 230 cm branch with Pip. In Her mind, open water 60 cm deep says "The vote is tied", and she stops. By the formula, OK wins narrowly.
+
+**2. Her "No." runs into Pip's height label.**
+- Input: teach her to refuse a branch 140 cm up with Pip, as on the first walk, and choose that branch in Her mind. I used a window 1280 px wide.
+- Right: the bubble and the label stay apart. The ticket names only Wen, but asks for this of the same bubble, and Pip is the partner that every player starts with.
+- Seen: the bubble overlaps the right end of "155 cm", so the two make one shape. Both can still be read. This was in the fallback font, and I didn't try Georgia.
+
+### For the owner to decide
+
+- **Should one rehearsal cure a working day's mistake?** It does at Graduation. Teach her every practice scene rightly, except to go ahead at open water 40 cm deep. She misses day 7's boat ramp, 29 cm deep. "Practice her mistakes" lays out only open water 20 cm deep, where she has the right lesson already, and leaves out the wrong lesson that swung the vote.
+- **Should a rehearsal repeat a stop?** For a graduate whose one lesson is to refuse open water, day 3's rehearsal has the branch 220 cm up twice running.
+- **Should the end of a walk scroll the picture away on a phone that's held sideways?** At 844 by 390 px, I watched Graduation from the top of the page. As she finished, the page jumped to the report and left only a strip of soil in view, so her cap and the confetti went unseen.
