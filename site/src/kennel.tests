@@ -1,5 +1,7 @@
-import test_tabs { BrowserTab, open_blank_tab, open_tab, wait }
-import ./playing { saved_dog, start_over_in, walk_graduation }
+import test_tabs { BrowserTab, css, open_blank_tab, open_tab, wait }
+import ./playing {
+  another_tab, rename_in, saved_dog, saved_lessons, start_over_in, walk_graduation,
+}
 
 with test_tabs
 
@@ -68,6 +70,47 @@ test "starting over erases even a lesson that there was no room to save" {
   expect tab.is_visible("Juniper has 2 lessons")
   start_over_in(tab)
   expect tab.is_visible("Juniper has 1 lesson")
+}
+
+const unsaved = "Your changes couldn't be saved on this device."
+
+fn answer_next_stop(tab: BrowserTab, reply: Str) {
+  wait(5s)
+  tab.click(reply)
+}
+
+// The lake's lesson is saved, the puddle's isn't, and the storage is still full.
+fn after_a_failed_lesson() -> BrowserTab {
+  tab = open_on(none)
+  correct_her_once(tab)
+  tab.set_storage_full(true)
+  answer_next_stop(tab, "Correct")
+  expect tab.is_visible(unsaved)
+  tab.click("Dismiss")
+  expect not tab.is_visible(unsaved)
+  tab
+}
+
+test "once there's room, her later lessons are saved, on top of what another tab has saved" {
+  set_time_limit(120s)
+  (is_renamed, tag, kinds) = each(
+    (true, "Bo 4 lessons", "branch curb water path"),
+    (false, "Juniper 5 lessons", "branch curb puddle water path"),
+  )
+  tab = after_a_failed_lesson()
+  tab.set_storage_full(false)
+  if is_renamed { rename_in(another_tab(), "Bo") }
+  for reply in ["Praise", "Correct"] { answer_next_stop(tab, reply) }
+  expect tab.texts(css(".name-tag")) == [tag] and not tab.is_visible(unsaved)
+  tab.reload()
+  expect tab.texts(css(".name-tag")) == [tag]
+  expect saved_lessons(tab).map(lesson => lesson.scene.kind.name).join(" ") == kinds
+}
+
+test "a second lesson that can't be saved brings back a warning that was dismissed" {
+  tab = after_a_failed_lesson()
+  answer_next_stop(tab, "Praise")
+  expect tab.is_visible(unsaved)
 }
 
 test "a first visit has no notice" {

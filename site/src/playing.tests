@@ -58,6 +58,12 @@ pub fn start_over_in(tab: BrowserTab) {
   for step in [css(".name-tag"), "Start over", "Erase them"] { tab.click(step) }
 }
 
+pub fn rename_in(tab: BrowserTab, name: Str) {
+  tab.click(css(".name-tag"))
+  tab.type("Name", name)
+  tab.click("Save")
+}
+
 pub fn saved_dog(tab: BrowserTab) -> Text {
   tab.stored(:local, "dog") else panic("no dog is saved")
 }
