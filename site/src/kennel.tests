@@ -1,6 +1,6 @@
 import test_tabs { BrowserTab, css, open_blank_tab, open_tab, wait }
 import ./playing {
-  another_tab, rename_in, saved_dog, saved_lessons, start_over_in, walk_graduation,
+  another_tab, rename_in, saved_dog, saved_lessons, start_over_in, unsaved, walk_graduation,
 }
 
 with test_tabs
@@ -71,8 +71,6 @@ test "starting over erases even a lesson that there was no room to save" {
   start_over_in(tab)
   expect tab.is_visible("Juniper has 1 lesson")
 }
-
-const unsaved = "Your changes couldn't be saved on this device."
 
 fn answer_next_stop(tab: BrowserTab, reply: Str) {
   wait(5s)

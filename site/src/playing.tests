@@ -11,6 +11,9 @@ import ./words
 // With these lessons, her one mistake on graduation day is to refuse the bunting.
 pub const nearly_ready: List<Scene> = [lake(40), puddle(8), curb(10), curb(40), branch(170, :theo)]
 
+pub const unsaved = "Your changes couldn't be saved on this device."
+pub const kept_home = "The day couldn't be saved, so she hasn't set off."
+
 // With no career, this is a save from before she could work.
 pub fn save_of(lessons: Memory, career: Career? = none) -> Text {
   rest = if career is some(earned) { ",\"career\":{json.encode(earned)}" } else { "" }

@@ -2,7 +2,7 @@ import test_tabs { BrowserTab, css, open_tab, wait }
 import ./playing {
   after_good_days, another_tab, walk_tally, expect_reasons, expect_tally, nearly_ready,
   open_at_work, open_with, save_of, saved_lessons, work_day, saved_dog, start_over_in,
-  walk_graduation,
+  walk_graduation, kept_home,
 }
 import ./rules/career { Career }
 import ./rules/decision { decide }
@@ -175,8 +175,6 @@ test "a tab that hasn't heard that its day was taken gets the next one" {
   expect tab.is_visible("Day 2 with Wen") and walk_tally(tab) == ["8", "0", "0"]
   expect tab.is_visible("A good day") and not tab.is_visible("Practice her mistakes")
 }
-
-const kept_home = "The day couldn't be saved, so she hasn't set off."
 
 test "a tab that hasn't heard of the new puppy can't send her to work" {
   tab = on_her_first_day(fully_schooled())
