@@ -33,8 +33,9 @@ Everything fits a window that's 320 px wide, whatever her name. Only a walk has 
 
 Her lessons, name, coat, diploma and record are kept in the browser. Click her name to change it, or to start over.
 
+- **A change is either saved, or you're told.** Each one that can't be saved brings "Your changes couldn't be saved on this device.", which stays until you dismiss it or that tab next saves. The tab keeps the change, and saves it with the next one that there's room for. If another tab saves first, the change is dropped, and this tab goes on from what the other saved.
 - **Forget has an undo.** The notebook names the erased lesson's scene, and Undo puts it back in its old place and saves it. Only the latest Forget can be undone, and only once. The offer survives looking around, changing screens, and changing her name or coat. It ends on a reload, on starting over in this tab, or when her lessons change in any other way, in this tab or another.
-- **A save that can't be read is announced.** Every screen says "Your saved dog couldn't be read, so this is a new puppy." until the new puppy has been saved, which happens at the first change to her lessons, name or coat. Her diploma and record are part of that one save. The old text is then set aside as "dog.unread", which the page never offers back.
+- **A save that can't be read is announced.** Every screen of every open tab has a new puppy, and says "Your saved dog couldn't be read, so this is a new puppy." until the new puppy has been saved, which happens at the first change to her lessons, name or coat. Her diploma and record are part of that one save. The old text is then set aside as "dog.unread", which the page never offers back.
 - **A layout, a walk or a report lasts only until a reload,** though a working day stays in her record. Without asking, "Surprise her" replaces the layout, and "Practice her mistakes" also ends any practice walk and closes its own report. Start over takes all three along with her lessons, her diploma and her working days, and its question says so.
 - **The browser sets two limits.** Its 5 MB hold about 80,000 days. And it has no lock on them, so if two tabs save within a few milliseconds, one change may be lost.
 
@@ -52,7 +53,7 @@ She never sees what's really dangerous. That's water over 15 cm deep, a drop of 
 
 - **What you see.** That each screen gives the rules the right lessons and scenes, and shows and draws what they answer.
 - **What you press.** That each button and key does its own job, and only when it's pressed. A key does nothing on another screen, in a dialog or by being held down.
-- **What's saved.** That each change reaches the browser's storage and comes back, that it leaves the rest of her alone, and that two tabs agree. REVIEWS.md has cases where this fails, once the storage has been full or cleared.
+- **What's saved.** That each change reaches the browser's storage and comes back, that it leaves the rest of her alone, that two tabs agree, and that you're warned of each change that isn't saved. One test makes random changes in two tabs while the storage is filled, freed, cleared and spoiled.
 
 ### Every choice comes from her stored lessons
 - **Proved.** Her three closest lessons decide, closest first, or all of them if she has fewer. If two are equally close and there's room for one, it's the newer. Each pulls by the formula above, toward what she was praised for or away from what she was corrected for. The greater pull wins, and on a tie she stops. She never checks what's really dangerous.
@@ -123,4 +124,4 @@ No test can hear the browser's own speech, and nobody has listened to it. The te
 - site/src/art draws the picture. There, staging.stet says where everyone stands.
 - site/src has the screens, and kennel.stet keeps the dog and the latest Forget.
 
-The page uses Stet's look, icons, tabs, dialog, shortcuts, sortable and data_table. It leaves out toasts, since every result is shown in place, the offer of Undo belongs in the notebook, and the notice of an unreadable save mustn't be dismissed. It leaves out tooltips, since the browser's own do for its two icon buttons. The chart in Her mind isn't a data_table, because it's five scales of buttons that share no columns.
+The page uses Stet's look, icons, tabs, dialog, shortcuts, sortable and data_table. It leaves out toasts, since every result is shown in place, the offer of Undo belongs in the notebook, the notice of an unreadable save mustn't be dismissed, and the warning of an unsaved change has to go by itself at the next save. It reads her with a storage slot, but does its own saving, since a slot whose save has failed stops following other tabs. It leaves out tooltips, since the browser's own do for its two icon buttons. The chart in Her mind isn't a data_table, because it's five scales of buttons that share no columns.

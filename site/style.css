@@ -34,6 +34,21 @@ h2, p, .caption, .name-tag { overflow-wrap: anywhere; }
 .masthead em { color: var(--refuse); }
 .unreadable { margin-bottom: 12px; }
 
+/* This floats, so that it's seen however far down the change was made, and moves no button. */
+.unsaved {
+  position: fixed;
+  inset: auto 16px 16px;
+  z-index: 10;
+  display: flex;
+  align-items: center;
+  gap: 14px;
+  width: fit-content;
+  margin: 0 auto;
+  box-shadow: 0 4px 16px #33291f44;
+}
+
+.unsaved button { flex: none; }
+
 /* Under the picture, every screen has a wide panel and a narrow one. */
 .desk { display: grid; grid-template-columns: minmax(0, 1fr) 420px; gap: 14px; margin-top: 14px; }
 

@@ -133,6 +133,12 @@ view Page() {
         :work => <Work on.rehearse={rehearse(value)}/>
       }
     </tabs.Panel>
+    if kennel.warns_of_unsaved {
+      <div class="alert warning unsaved" role="alert">
+        <p>"Your changes couldn't be saved on this device."</p>
+        <button class="link" on.click={kennel.dismiss_warning()}>"Dismiss"</button>
+      </div>
+    }
     <dialog.ConfirmDialog/>
   </main>
 }

@@ -48,7 +48,8 @@ fn start() {
 }
 
 fn advance() {
-  if edit @outing is some(outing) { outing.advance(kennel.learned) }
+  memory = kennel.learned
+  if edit @outing is some(outing) { outing.advance(memory) }
 }
 
 spec fn is_lesson_of(lesson: Lesson, walk: Walk, reply: Reply) -> Bool {

@@ -196,8 +196,7 @@ test "she doesn't set off on a day that can't be saved" {
   expect another_tab().is_visible("Set off on day 2")
 }
 
-// The slot keeps what it couldn't save, so any harm would reach the storage only with her next
-// save.
+// Any harm would reach the storage only with her next save.
 test "a day that can't be saved costs her no lesson, then or at her next save" {
   lessons = schooled_in([lake(80)])
   tab = on_her_first_day(lessons)
