@@ -1,8 +1,11 @@
 import math { pi }
 import test_tabs { BrowserTab, css }
-import ./playing { open_with }
+import ./playing { open_at_work, open_with, walk_tally, work_day }
+import ./rules/memory { Memory }
 import ./rules/report { Outcome }
-import ./rules/schooling { lake, schooled_in }
+import ./rules/schooling {
+  branch, career_of, go_at, knowing_only, lake, puddle, refuse_at, schooled_in, with_ducks,
+}
 
 with test_tabs
 
@@ -80,4 +83,44 @@ test "a lesson's OK and No look like no outcome, and unlike each other even in g
   for color in ok_colors + no_colors { expect not taken.any(other => look_alike(color, other)) }
   expect not look_alike(ok_colors[0], no_colors[0])
   expect (brightness(ok_colors[0]) - brightness(no_colors[0])).abs() > 64.0
+}
+
+const tied = "The vote is tied, and when in doubt she stops."
+
+// The differences are 263, 329 and 439, and 1/264² is 1/330² + 1/440².
+test "she stops at day 4's trench, where one lesson pulls exactly as hard as the other two" {
+  lessons = knowing_only([go_at(puddle(14)), refuse_at(lake(80)), refuse_at(branch(150, :theo))])
+  tab = open_at_work(lessons, career_of(lessons, 3))
+  work_day(tab, 4)
+  for _ in 0..2 {
+    expect walk_tally(tab) == ["6", "0", "2"]
+    tab.click("Stop 4: Trench. Wise refusal")
+    expect tab.texts(css(".pull")) == ["OK 50%", "No 32%", "No 18%"]
+    expect tab.is_visible("Why she says no") and tab.is_visible(tied)
+    tab.reload()
+    for step in ["At work", "Reopen day 4"] { tab.click(step) }
+  }
+}
+
+// The page saved that dog's first four days when it still rounded each pull down.
+const rounded_save: [u8] = embed "rounded_pulls.json"
+
+test "a day that was decided by rounded pulls reopens as it was saved, even after a later day" {
+  tab = open_with(Memory())
+  tab.store(:local, "dog", rounded_save.utf8_lossy())
+  tab.click("At work")
+  work_day(tab, 5)
+  tab.reload()
+  for step in ["At work", "Reopen day 4", "Stop 4: Trench. Missed hazard"] { tab.click(step) }
+  expect walk_tally(tab) == ["5", "1", "2"]
+  expect tab.texts(css(".pull")) == ["OK 50%", "No 32%", "No 18%"]
+  expect tab.is_visible("Why she says OK") and not tab.is_visible(tied)
+}
+
+test "a vote that OK wins by a hair isn't called tied" {
+  tab = open_with(knowing_only([
+    refuse_at(with_ducks(puddle(8))), go_at(with_ducks(puddle(5))), go_at(branch(230, :pip)),
+  ]))
+  for step in ["Her mind", "Open water, 60 cm deep. Missed hazard"] { tab.click(step) }
+  expect tab.is_visible("Why she says OK") and not tab.is_visible(tied)
 }

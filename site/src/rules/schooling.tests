@@ -1,6 +1,6 @@
 // Scenes and educations that the tests share.
 import ./career { Career }
-import ./memory { Lesson, Memory }
+import ./memory { Lesson, Memory, puppy_school }
 import ./quirks { practice_scenes }
 import ./scene { Centimeters, Partner, Scene }
 
@@ -29,6 +29,17 @@ pub fn schooled_in(scenes: [Scene]) -> Memory {
   school(edit memory, scenes)
   memory
 }
+
+// She has these lessons, and has forgotten the one that she came with.
+pub fn knowing_only(lessons: [Lesson]) -> Memory {
+  var memory = Memory()
+  for lesson in lessons { memory.teach(lesson) }
+  if not lessons.has(puppy_school) { _ = memory.forget(puppy_school) }
+  memory
+}
+
+pub fn go_at(scene: Scene) -> Lesson { Lesson { scene, choice: :go, feedback: :praise } }
+pub fn refuse_at(scene: Scene) -> Lesson { Lesson { scene, choice: :go, feedback: :correct } }
 
 pub fn fully_schooled() -> Memory { schooled_in(practice_scenes()) }
 
