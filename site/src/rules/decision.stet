@@ -73,11 +73,22 @@ pub fn decide(memory: Memory, scene: Scene) -> Decision {
   claim every reason in result.reasons { memory.lessons.has(reason.lesson) }
   claim every reason in result.reasons { reason.pull == pull_of(reason.lesson, scene) }
 
+  // The pulls are in just the proportions of 1 / (difference + 1)², with nothing rounded. So
+  // whatever is claimed below of a greater pull, a tie or a share holds of the formula itself.
+  claim every one in result.reasons {
+    every other in result.reasons { undivided(one, scene) == undivided(other, scene) }
+  }
+
   // She never sees what's really dangerous.
   claim never uses Scene.is_hazard
 
   reasons = recall(memory, scene).map(lesson => Reason { lesson, pull: pull_of(lesson, scene) })
   Decision { scene, reasons }
+}
+
+spec fn undivided(reason: Reason, scene: Scene) -> Int {
+  gap = difference(scene, reason.lesson.scene)
+  reason.pull * ((gap + 1) * (gap + 1))
 }
 
 pub fn Decision.pull_toward(self, choice: Choice) -> Int {
