@@ -41,7 +41,7 @@ Her lessons, name, coat, diploma and record are kept in the browser. Click her n
 
 ## How she thinks
 
-She notices water and its depth, a drop and its height, anything overhead along with her partner's height, and ducks. The three lessons that a scene most resembles vote on it, each with a pull of 1 / (difference + 1)². If the vote is tied, she stops. So a dog who has met only the lake balks at puddles, one who has guided only Pip forgets that Theo is tall, and one whose lake had ducks blames the ducks.
+She notices water and its depth, a drop and its height, anything overhead along with her partner's height, and ducks. The three lessons that a scene most resembles vote on it, each with a pull of 1 / (difference + 1)². Nothing is rounded, and if the vote is exactly tied, she stops. A day that's already in her record keeps the vote that it was saved with, even one from when pulls were rounded. So a dog who has met only the lake balks at puddles, one who has guided only Pip forgets that Theo is tall, and one whose lake had ducks blames the ducks.
 
 She arrives with one lesson, which is to go ahead on a clear path, and her last lesson can't be erased. A new lesson replaces any older one about the same scene.
 
@@ -56,7 +56,7 @@ She never sees what's really dangerous. That's water over 15 cm deep, a drop of 
 - **What's saved.** That each change reaches the browser's storage and comes back, that it leaves the rest of her alone, that two tabs agree, and that you're warned of each change that isn't saved. One test makes random changes in two tabs while the storage is filled, freed, cleared and spoiled.
 
 ### Every choice comes from her stored lessons
-- **Proved.** Her three closest lessons decide, closest first, or all of them if she has fewer. If two are equally close and there's room for one, it's the newer. Each pulls by the formula above, toward what she was praised for or away from what she was corrected for. The greater pull wins, and on a tie she stops. She never checks what's really dangerous.
+- **Proved.** Her three closest lessons decide, closest first, or all of them if she has fewer. If two are equally close and there's room for one, it's the newer. Each pulls by exactly the formula above, toward what she was praised for or away from what she was corrected for. The greater pull wins, and on a tie she stops. She never checks what's really dangerous.
 - **Proved.** In the very scene that a lesson is about, she does what it says.
 - **Proved.** She can tell water, a drop, something overhead and a clear path apart. Beyond that she notices only size, ducks, and who her partner is when there's something overhead. Each centimeter of size counts the same, and a hazard never looks exactly like something safe.
 - **Proved.** She decides every stop of a walk in this way, even if you skip to the report.

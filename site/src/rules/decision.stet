@@ -6,9 +6,14 @@ import ./scene { Scene }
 import ./senses { difference }
 
 const lessons_recalled = 3
-const full_pull = 1_000_000_000
 
-pub type Pull = Int where 1 <= it <= full_pull
+// A lesson pulls with 1 / (difference + 1)², and a difference is at most 2000.
+const greatest_divisor = 2001 * 2001
+type Divisor = Int where 1 <= it <= greatest_divisor
+
+// A pull means something only against the others in its vote. Older saves have billionths, rounded
+// down, and those days keep the choices that they gave.
+pub type Pull = Int where 1 <= it <= greatest_divisor * greatest_divisor
 
 pub data Reason { lesson: Lesson, pull: Pull }
 
@@ -52,26 +57,18 @@ fn recall(memory: Memory, scene: Scene) -> List<Lesson> {
   closest
 }
 
-// Pull falls with the square of the difference, so an exact match outweighs any two others.
-fn pull_of(lesson: Lesson, scene: Scene) -> Pull {
-  claim if difference(scene, lesson.scene) == 0 {
-    result == full_pull
-  } else {
-    result <= full_pull / 4
-  }
-
-  spec gap = difference(scene, lesson.scene)
-  claim result == full_pull / ((gap + 1) * (gap + 1))
-
+// Pull falls with the square of the difference, so an exact match outweighs any two others. If she
+// has no lesson of this rank, it's 1, which leaves a product as it was.
+fn divisor_at(recalled: [Lesson], rank: Size, scene: Scene) -> Divisor {
+  lesson = recalled.get(rank) else return 1
   distance = difference(scene, lesson.scene) + 1
-  full_pull / (distance * distance)
+  distance * distance
 }
 
 pub fn decide(memory: Memory, scene: Scene) -> Decision {
   claim result.scene == scene
   claim result.reasons.map(reason => reason.lesson) == recall(memory, scene)
   claim every reason in result.reasons { memory.lessons.has(reason.lesson) }
-  claim every reason in result.reasons { reason.pull == pull_of(reason.lesson, scene) }
 
   // The pulls are in just the proportions of 1 / (difference + 1)², with nothing rounded. So
   // whatever is claimed below of a greater pull, a tie or a share holds of the formula itself.
@@ -82,7 +79,15 @@ pub fn decide(memory: Memory, scene: Scene) -> Decision {
   // She never sees what's really dangerous.
   claim never uses Scene.is_hazard
 
-  reasons = recall(memory, scene).map(lesson => Reason { lesson, pull: pull_of(lesson, scene) })
+  // Over their common denominator, 1/a, 1/b and 1/c are whole numbers.
+  lessons = recall(memory, scene)
+  a = divisor_at(lessons, 0, scene)
+  b = divisor_at(lessons, 1, scene)
+  c = divisor_at(lessons, 2, scene)
+  pulls: [Pull; 3] = [b * c, a * c, a * b]
+  reasons =
+    List.filled_by(lessons.size, rank => Reason { lesson: lessons[rank], pull: pulls[rank] })
+  prove every rank in 0..reasons.size { undivided(reasons[rank], scene) == a * b * c }
   Decision { scene, reasons }
 }
 
@@ -122,9 +127,12 @@ pub fn Decision.percent(self, pull: Pull) -> Int {
 }
 
 // No lesson pulls harder than one that's more like the scene.
-pub proof fn closer_pulls_harder(near: Lesson, far: Lesson, scene: Scene) {
-  require difference(scene, near.scene) <= difference(scene, far.scene)
-  claim pull_of(near, scene) >= pull_of(far, scene)
+pub proof fn closer_pulls_harder(memory: Memory, scene: Scene, near: Reason, far: Reason) {
+  require decide(memory, scene).reasons.has(near), decide(memory, scene).reasons.has(far)
+  require difference(scene, near.lesson.scene) <= difference(scene, far.lesson.scene)
+  claim near.pull >= far.pull
+
+  pull_falls(near, far, scene)
 }
 
 // She has no instincts. She never refuses, or goes ahead, unless some lesson tells her to.
@@ -137,20 +145,16 @@ pub proof fn lessons_stick(memory: Memory, lesson: Lesson) {
   require memory.lessons.has(lesson)
   claim decide(memory, lesson.scene).choice() == lesson.moral()
 
-  // The lesson is recalled with its full pull, and each of the others has a quarter at most.
-  reasons = decide(memory, lesson.scene).reasons
   prove every other in memory.lessons {
     other == lesson or difference(lesson.scene, other.scene) > 0
   }
 
-  prove recall(memory, lesson.scene).has(lesson)
-  prove any reason in reasons { reason.lesson == lesson and reason.pull == full_pull }
-  prove every reason in reasons { reason.lesson == lesson or reason.pull <= full_pull / 4 }
+  one_outvotes_the_distant(memory, lesson.scene, lesson)
 }
 
 // A close lesson outvotes any two that are half as far again.
 pub proof fn one_outvotes_the_distant(memory: Memory, scene: Scene, near: Lesson) {
-  require memory.lessons.has(near), difference(scene, near.scene) <= 20
+  require memory.lessons.has(near)
   require every rival in memory.lessons {
     rival.moral() == near.moral()
       or 2 * (difference(scene, rival.scene) + 1) >= 3 * (difference(scene, near.scene) + 1)
@@ -163,7 +167,7 @@ pub proof fn one_outvotes_the_distant(memory: Memory, scene: Scene, near: Lesson
     made.reasons[rank].lesson.moral() == near.moral()
       or 2 * made.reasons[rank].pull < made.reasons[0].pull
   } by {
-    pull_falls(made.reasons[0].lesson, made.reasons[rank].lesson, scene)
+    pull_falls(made.reasons[0], made.reasons[rank], scene)
   }
 
   first_reason_wins(made)
@@ -171,7 +175,7 @@ pub proof fn one_outvotes_the_distant(memory: Memory, scene: Scene, near: Lesson
 
 // Two lessons that agree win, if one is closer than any rival, and the other than all but one.
 pub proof fn two_outvote_one(memory: Memory, scene: Scene, near: Lesson, next: Lesson) {
-  require memory.lessons.has(near), memory.lessons.has(next), difference(scene, near.scene) <= 20
+  require memory.lessons.has(near), memory.lessons.has(next)
   require near != next, near.moral() == next.moral()
   require difference(scene, near.scene) <= difference(scene, next.scene)
   require every rival in memory.lessons {
@@ -193,7 +197,7 @@ pub proof fn two_outvote_one(memory: Memory, scene: Scene, near: Lesson, next: L
     made.reasons[rank].lesson.moral() == near.moral()
       or made.reasons[rank].pull < made.reasons[0].pull
   } by {
-    pull_falls(made.reasons[0].lesson, made.reasons[rank].lesson, scene)
+    pull_falls(made.reasons[0], made.reasons[rank], scene)
   }
 
   // A second rival would be further off than `next`, so there's no room for it among three.
@@ -223,7 +227,7 @@ proof fn reasons_are_ranked(memory: Memory, scene: Scene, known: Lesson) {
   spec reasons = decide(memory, scene).reasons
   claim every rank in 0..reasons.size {
     memory.lessons.has(reasons[rank].lesson)
-      and reasons[rank].pull == pull_of(reasons[rank].lesson, scene)
+      and undivided(reasons[rank], scene) == undivided(reasons[0], scene)
   }
 
   claim difference(scene, reasons[0].lesson.scene) <= difference(scene, known.scene)
@@ -236,22 +240,13 @@ proof fn reasons_are_ranked(memory: Memory, scene: Scene, known: Lesson) {
   }
 }
 
-proof fn pull_falls(near: Lesson, far: Lesson, scene: Scene) {
-  spec short = difference(scene, near.scene) + 1
-  spec long = difference(scene, far.scene) + 1
+proof fn pull_falls(near: Reason, far: Reason, scene: Scene) {
+  spec short = difference(scene, near.lesson.scene) + 1
+  spec long = difference(scene, far.lesson.scene) + 1
 
-  require short <= 21
+  require undivided(near, scene) == undivided(far, scene)
 
-  claim if long > short { pull_of(far, scene) < pull_of(near, scene) }
-  claim if 2 * long >= 3 * short { 2 * pull_of(far, scene) < pull_of(near, scene) }
-
-  if long > short { inverse_squares(short, long) }
-}
-
-proof fn inverse_squares(short: Int, long: Int) {
-  require 1 <= short <= 21, short < long <= 2001
-  claim full_pull / (long * long) < full_pull / (short * short)
-  claim if 2 * long >= 3 * short {
-    2 * (full_pull / (long * long)) < full_pull / (short * short)
-  }
+  claim if long == short { far.pull == near.pull }
+  claim if long > short { far.pull < near.pull }
+  claim if 2 * long >= 3 * short { 2 * far.pull < near.pull }
 }

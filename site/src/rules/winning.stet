@@ -167,7 +167,7 @@ proof fn matches_agree(stop: Scene) {
 
   spec near = nearest(stop)
   spec next = backup(stop)
-  claim is_at_school(near) and near.is_hazard() == stop.is_hazard() and difference(stop, near) <= 20
+  claim is_at_school(near) and near.is_hazard() == stop.is_hazard()
   claim if stop.kind.measure != :depth {
     is_at_school(next)
       and next.is_hazard() == stop.is_hazard()
