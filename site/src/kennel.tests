@@ -1,7 +1,9 @@
 import test_tabs { BrowserTab, css, open_blank_tab, open_tab, wait }
 import ./playing {
-  another_tab, rename_in, saved_dog, saved_lessons, start_over_in, unsaved, walk_graduation,
+  another_tab, rename_in, save_of, saved_dog, saved_lessons, start_over_in, unsaved,
+  walk_graduation,
 }
+import ./rules/schooling { fully_schooled, lake, schooled_in }
 
 with test_tabs
 
@@ -109,6 +111,39 @@ test "a second lesson that can't be saved brings back a warning that was dismiss
   tab = after_a_failed_lesson()
   answer_next_stop(tab, "Praise")
   expect tab.is_visible(unsaved)
+}
+
+test "a puppy who comes of cleared storage doesn't get the diploma of the dog who was walking" {
+  tab = open_on(save_of(fully_schooled()))
+  for step in ["Graduation", "Hand over the harness"] { tab.click(step) }
+  correct_her_once(open_on(none))
+  tab.click("Skip to the report")
+  tab.reload()
+  tab.click("At work")
+  expect tab.texts(css(".name-tag")) == ["Juniper 2 lessons"]
+  expect tab.is_visible("Juniper must graduate first")
+}
+
+// Without the lake, she has just the lesson that a new puppy has.
+fn without_the_lake() -> BrowserTab {
+  tab = open_on(save_of(schooled_in([lake(80)])))
+  for step in ["Her mind", "Forget Open water, 80 cm deep"] { tab.click(step) }
+  expect tab.is_visible("Undo")
+  tab
+}
+
+test "starting over in another tab ends the offer of Undo" {
+  tab = without_the_lake()
+  start_over_in(another_tab())
+  expect not tab.is_visible("Undo") and tab.is_visible("Juniper has 1 lesson")
+}
+
+test "Undo gives nothing to a new puppy that its tab hadn't heard of" {
+  tab = without_the_lake()
+  puppy = each(none, "woof", `{"career":{"generation":1}}`)
+  tab.store(:local, "dog", puppy, is_heard: false)
+  tab.click("Undo")
+  expect tab.is_visible("Juniper has 1 lesson") and tab.stored(:local, "dog") == puppy
 }
 
 test "a first visit has no notice" {
