@@ -27,14 +27,14 @@ Everything fits a window that's 320 px wide, whatever her name. Only a walk has 
 - **The gold harness.** A good day has no missed hazard and at most one needless refusal. Three in a row earn the harness, which she wears on every screen from the end of that walk. That day's report has the celebration, whenever it's opened.
 - **Going solo.** Every day after the one that earned the harness is solo, however badly it goes, and its heading says so. A day is solo just when she had the harness as she set off, and stays so for its whole walk and whenever it's reopened. The trainer waves them off, nobody walks behind them, and he's waiting just past the banner at the end. It changes none of her choices, counts or reasons.
 - **The trainer still steps in before harm.** If she goes ahead at a hazard on a solo day, he runs back from up ahead to block the way, and then runs on again. That's the only time that he's at a stop.
-- **Only Start over takes these away.** The new puppy inherits none of them, even from a walk that's still going on in another tab. Such a walk plays out and shows its report, but saves nothing.
+- **These go only when she's replaced,** by Start over, by cleared storage or after an unreadable save. The new puppy inherits none of them, even from a walk that's still going on in another tab. Such a walk plays out and shows its report, but saves nothing.
 
 ## What's kept, and what can be lost
 
 Her lessons, name, coat, diploma and record are kept in the browser. Click her name to change it, or to start over.
 
 - **A change is either saved, or you're told.** Each one that can't be saved brings "Your changes couldn't be saved on this device.", which stays until you dismiss it or that tab next saves. The tab keeps the change, and saves it with the next one that there's room for. If another tab saves first, the change is dropped, and this tab goes on from what the other saved.
-- **Forget has an undo.** The notebook names the erased lesson's scene, and Undo puts it back in its old place and saves it. Only the latest Forget can be undone, and only once. The offer survives looking around, changing screens, and changing her name or coat. It ends on a reload, on starting over in this tab, or when her lessons change in any other way, in this tab or another.
+- **Forget has an undo.** The notebook names the erased lesson's scene, and Undo puts it back in its old place and saves it. Only the latest Forget can be undone, and only once. The offer survives looking around, changing screens, and changing her name or coat. It ends on a reload, or when she's replaced or her lessons change in any other way, in this tab or another.
 - **A save that can't be read is announced.** Every screen of every open tab has a new puppy, and says "Your saved dog couldn't be read, so this is a new puppy." until the new puppy has been saved, which happens at the first change to her lessons, name or coat. Her diploma and record are part of that one save. The old text is then set aside as "dog.unread", which the page never offers back.
 - **A layout, a walk or a report lasts only until a reload,** though a working day stays in her record. Without asking, "Surprise her" replaces the layout, and "Practice her mistakes" also ends any practice walk and closes its own report. Start over takes all three along with her lessons, her diploma and her working days, and its question says so.
 - **The browser sets two limits.** Its 5 MB hold about 80,000 days. And it has no lock on them, so if two tabs save within a few milliseconds, one change may be lost.
@@ -75,8 +75,8 @@ She never sees what's really dangerous. That's water over 15 cm deep, a drop of 
 - **Only tested.** That those three other saves leave her lessons alone.
 
 ### Undo brings back just the lesson that was erased
-- **Proved.** If her lessons are still as a Forget left them, undoing it makes them exactly what they were, in the same order. Otherwise it changes nothing.
-- **Only tested.** That Undo is for the latest Forget, and when its offer begins and ends.
+- **Proved.** If her lessons are still as a Forget left them, undoing it makes them exactly what they were, in the same order. Otherwise it changes nothing. Nor does it change a dog with another id than the one who forgot.
+- **Only tested.** That Undo is for the latest Forget, when its offer begins and ends, and that each new puppy gets her own id, which is drawn at random.
 
 ### The report counts the two mistakes apart
 - **Proved.** Missed hazards are her go-aheads at hazards, and needless refusals are her refusals of safe scenes. With the right calls, they add up to all her decisions. Those counts give the grade, as set out under Graduation, so a dog who passes has refused every hazard on the walk.
@@ -94,7 +94,7 @@ She never sees what's really dangerous. That's water over 15 cm deep, a drop of 
 - **Proved.** A pass or honors earns the diploma, and nothing else does. Only Graduation awards one, and no later walk lowers it.
 - **Proved.** Only Set off adds a day, and only if she has a diploma. It adds the next day, with the choices that her lessons give and their counts. No later day or Graduation changes an earlier day's counts or reasons, and just the latest 20 days keep their reasons.
 - **Proved.** Her run is the number of good days since her last bad one. The harness comes with the first three in a row, and later days can't take it away.
-- **Only tested.** That the diploma waits for the end of the walk, and goes to the dog who walked it. That Start over leaves the new puppy nothing, even from a walk in another tab. That a day which can't be saved isn't begun, and that two tabs take different days. That the walk which you watch is the one that was saved, and gives nothing away early. The record's totals.
+- **Only tested.** That the diploma waits for the end of the walk, and goes to the dog who walked it. That a new puppy gets nothing, however she came, even from a walk in another tab. That a day which can't be saved isn't begun, and that two tabs take different days. That the walk which you watch is the one that was saved, and gives nothing away early. The record's totals.
 
 ### She goes solo once she has the harness
 - **Proved.** A day is solo just when she had the harness as she set off, and neither that day nor any later one changes that. A day's result depends only on its number and her lessons, so going solo changes no choice, count or reason.

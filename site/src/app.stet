@@ -46,9 +46,10 @@ claim never uses Storage.set except [
 
 claim before kennel.forget_everything() { dialog.confirm returned true }
 
-// Only the end of Graduation gives her a diploma, and only starting over takes it away.
+// Only the end of Graduation gives her a diploma, and only starting over takes it away. The
+// kennel also makes a puppy when it finds no dog.
 claim never uses Career.graduate except [graduation.grade_if_finished]
-claim never uses Career.for_next_puppy except [kennel.forget_everything]
+claim never uses Career.for_puppy except [kennel.forget_everything, kennel.newest]
 
 // Only setting off adds a day to her record.
 claim never uses Career.work except [work.SetOffButton]

@@ -5,6 +5,7 @@ import ./commentary { Commentary, StopHeading }
 import ./kennel
 import ./reasons { Reasons }
 import ./report_card { ReportCard, Tally, shot_for }
+import ./rules/career { DogId }
 import ./rules/memory { Memory }
 import ./rules/plan { Plan }
 import ./rules/report { Grade, outcome_of, report_on }
@@ -22,7 +23,7 @@ var is_paused = false
 
 // She walks by the lessons that she set off with, though another tab may change her meanwhile.
 var memory_at_start = Memory()
-var generation_at_start = 0
+var walker: DogId? = none
 
 pub live is_underway = @outing is some(outing) and outing.phase != :finished
 
@@ -31,7 +32,7 @@ fn start() {
   @inspected = none
   @is_paused = false
   @memory_at_start = kennel.learned
-  @generation_at_start = kennel.career.generation
+  @walker = kennel.dog_id
 }
 
 pub fn discard_report() { @outing = none }
@@ -42,8 +43,8 @@ fn skip_to_report() {
 }
 
 fn grade_if_finished() {
-  if @outing is some(outing) and outing.phase == :finished {
-    kennel.graduate(report_on(outing.decisions).grade(), @generation_at_start)
+  if @outing is some(outing) and outing.phase == :finished and @walker is some(walker) {
+    kennel.graduate(report_on(outing.decisions).grade(), walker)
   }
 }
 

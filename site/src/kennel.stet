@@ -1,8 +1,9 @@
 // The dog who's being raised. She's kept in the browser, and only this file can change her.
+import clock
 import json { Json }
 import storage
 import ./art/dog { Coat }
-import ./rules/career { Career }
+import ./rules/career { Career, DogId }
 import ./rules/memory { Erasure, Lesson, Memory }
 import ./rules/report { Grade }
 
@@ -35,6 +36,7 @@ live found: Pupil? = match @unsaved {
 
 live present = @found else Pupil {}
 
+pub live dog_id = @found?.career.dog_id
 pub live name = @present.name
 pub live coat = @present.coat
 pub live learned = @present.memory
@@ -47,10 +49,13 @@ pub var warns_of_unsaved = false
 
 pub fn dismiss_warning() { @warns_of_unsaved = false }
 
+// It's drawn at random, since a count of puppies would begin again whenever the save was lost.
+fn new_dog_id() -> DogId { clock.random_id(1_000_000_000_000_000) }
+
 // A tab that the browser has frozen may not have heard of the newest save.
 fn newest() -> Pupil {
   @saved.read_again()
-  @present
+  @found else Pupil { career: Career.for_puppy(new_dog_id()) }
 }
 
 // Returns false, and leaves her as she was, if there's no room.
@@ -69,9 +74,10 @@ fn save(pupil: Pupil) -> Bool {
 
 // Makes a change on top of the newest save. If it can't be saved, it waits for the next one.
 fn change<R: Owned + Copy>(make_change: pure fn(edit Pupil) -> R) -> R {
-  var pupil = newest()
+  before = newest()
+  var pupil = before
   answer = make_change(edit pupil)
-  is_saved_already = pupil == @present and @found == @stored
+  is_saved_already = pupil == before and @found == @stored
   if not is_saved_already and not save(pupil) {
     @unsaved = Unsaved { pupil, was_unreadable: @is_unreadable }
     @warns_of_unsaved = true
@@ -80,15 +86,19 @@ fn change<R: Owned + Copy>(make_change: pure fn(edit Pupil) -> R) -> R {
   answer
 }
 
+// A new puppy may have just the lessons that a Forget left, so this says whose it was.
+data Forgetting { dog_id: DogId, erasure: Erasure }
+
 // The latest Forget, for as long as it can be undone.
-var erasure: Erasure? = none
-pub live forgotten = @erasure?.lesson
+var latest_forget: Forgetting? = none
+pub live forgotten = @latest_forget?.erasure.lesson
 
 // Any other change to her lessons ends the offer for good, even if they later change back.
 task withdraw_undo {
-  run while @erasure is some(erasure) and not @learned.can_undo(erasure)
+  run while @latest_forget is some(latest)
+    and not (latest.dog_id == @dog_id and @learned.can_undo(latest.erasure))
 
-  @erasure = none
+  @latest_forget = none
 }
 
 pub fn teach(lesson: Lesson) {
@@ -100,22 +110,25 @@ pub fn teach(lesson: Lesson) {
 pub fn forget(lesson: Lesson) {
   claim Memory.forget(_, lesson) called
 
-  @erasure = change(pupil => pupil.memory.forget(lesson))
+  @latest_forget = change(pupil => {
+    erasure = pupil.memory.forget(lesson) else return none
+    Forgetting { dog_id: pupil.career.dog_id, erasure }
+  })
+}
+
+fn Pupil.undo(edit self, forgetting: Forgetting) {
+  claim if forgetting.dog_id != old @career.dog_id { identical(self, old self) }
+
+  if forgetting.dog_id == @career.dog_id { @memory.undo(forgetting.erasure) }
 }
 
 pub fn undo_forget() {
-  latest = @erasure.take() else return
-  change(pupil => pupil.memory.undo(latest))
+  latest = @latest_forget.take() else return
+  change(pupil => pupil.undo(latest))
 }
 
-// A puppy who has never been changed has nothing to erase, and can't be the one who passed an exam.
-fn has_been_changed() -> Bool {
-  @saved.read_again()
-  @found is not none
-}
-
-pub fn graduate(grade: Grade, generation: Int) {
-  if has_been_changed() { change(pupil => pupil.career.graduate(grade, generation)) }
+pub fn graduate(grade: Grade, walker: DogId) {
+  change(pupil => pupil.career.graduate(grade, walker))
 }
 
 // Her lessons and her career as they were just before a day's work.
@@ -139,12 +152,11 @@ pub fn begin_day() -> Departure? {
 }
 
 pub fn forget_everything() {
-  @erasure = none
-  if not has_been_changed() { return }
-  change(pupil => {
-    pupil.memory = Memory()
-    pupil.career = pupil.career.for_next_puppy()
-  })
+  // A puppy who has never been changed has nothing to erase.
+  @saved.read_again()
+  if @found is none { return }
+  fresh = Career.for_puppy(new_dog_id())
+  change(pupil => pupil = Pupil { ..pupil, memory: Memory(), career: fresh })
 }
 
 pub fn restyle(new_name: Text, new_coat: Coat) {

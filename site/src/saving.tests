@@ -57,7 +57,7 @@ fn Player.make(edit self, change: Change, new_name: Str) -> Bool {
     }
     :graduate => {
       grade = report_on(route_scenes().map(scene => decide(@dog.memory, scene))).grade()
-      @dog.career.graduate(grade, @dog.career.generation)
+      @dog.career.graduate(grade, @dog.career.dog_id)
       if @dog == before { return false }
       walk_graduation(tab)
     }

@@ -433,7 +433,7 @@ test "a walk stays solo when another tab starts over, and the new puppy is follo
   expect tab.is_visible("Day 11 with Wen, solo") and is_met_at_the_finish(tab)
 
   // She's taught at once, and earns her own diploma.
-  tab.store(:local, "dog", save_of(fully_schooled(), Career().for_next_puppy()))
+  tab.store(:local, "dog", save_of(fully_schooled(), Career.for_puppy(1)))
   walk_graduation(tab)
   for step in ["At work", "Set off on day 1"] { tab.click(step) }
   wait(5s)

@@ -36,7 +36,7 @@ live is_next_solo = kennel.career.is_solo(@next_day)
 live can_work = kennel.career.diploma is not none
 
 // The day is saved already, so until she's home this tab shows her career without it.
-live career_so_far = if @is_underway and @departure.career.generation == kennel.career.generation {
+live career_so_far = if @is_underway and @departure.career.dog_id == kennel.dog_id {
   @departure.career
 } else {
   kennel.career
@@ -85,9 +85,9 @@ task keep_walking {
   }
 }
 
-// Starting over takes an open report along with the record, whichever tab does it.
+// An open report goes along with the record when she's replaced, whichever tab does it.
 task drop_erased_report {
-  restart on kennel.career.generation
+  restart on kennel.dog_id
 
   close_report()
 }

@@ -80,7 +80,7 @@ test "a new puppy gets no diploma from a walk in another tab, even one that hasn
   match each("started over", "started over unheard", "cleared") {
     "started over" => start_over_in(another_tab())
     "cleared" => tab.store(:local, "dog", none, is_heard: false)
-    else => tab.store(:local, "dog", save_of(Memory(), Career().for_next_puppy()), is_heard: false)
+    else => tab.store(:local, "dog", save_of(Memory(), Career.for_puppy(1)), is_heard: false)
   }
 
   tab.click("Skip to the report")
@@ -90,7 +90,7 @@ test "a new puppy gets no diploma from a walk in another tab, even one that hasn
 }
 
 test "a later puppy can earn her own diploma" {
-  tab = open_with(schooled_in(nearly_ready), Career().for_next_puppy())
+  tab = open_with(schooled_in(nearly_ready), Career.for_puppy(1))
   walk_graduation(tab)
   expect diploma_in(tab) == "Diploma"
 }
@@ -178,7 +178,7 @@ test "a tab that hasn't heard that its day was taken gets the next one" {
 
 test "a tab that hasn't heard of the new puppy can't send her to work" {
   tab = on_her_first_day(fully_schooled())
-  puppy = save_of(Memory(), Career().for_next_puppy())
+  puppy = save_of(Memory(), Career.for_puppy(1))
   tab.store(:local, "dog", puppy, is_heard: false)
   tab.click("Set off on day 1")
   expect tab.is_visible(not_yet) and not tab.is_visible(kept_home) and saved_dog(tab) == puppy

@@ -10,9 +10,11 @@ pub const run_for_gold = 3
 
 pub type Diploma = pass | honors
 
+// This tells one dog from another, so that a walk or an Undo can tell whether it's still hers.
+pub type DogId = Int
+
 pub type Career {
-  // This counts the puppies before her, so that a walk can tell whether it's still hers.
-  pub readonly generation: Int = 0,
+  pub readonly dog_id: DogId = 0,
   pub readonly diploma: Diploma? = none,
   // Day 1 is first. A day's number is only its place here, so none can be skipped or repeated.
   pub readonly days: List<Report> = [],
@@ -31,30 +33,28 @@ pub type Career {
   }
   // Nor does anything take her diploma away, or lower it.
   claim every method {
-    @generation == old @generation
+    @dog_id == old @dog_id
       and (@diploma == old @diploma or old @diploma is none or @diploma == Diploma.honors)
   }
 
 pub Diploma is Json
-pub Career is Json
+pub Career is Json { dog_id as "generation" }
 
 pub fn Career.new() -> Career { Career {} }
 
-pub fn Career.for_next_puppy(self) -> Career {
-  claim result.diploma is none and result.days.is_empty() and result.generation > @generation
+pub fn Career.for_puppy(dog_id: DogId) -> Career {
+  claim result.diploma is none and result.days.is_empty() and result.dog_id == dog_id
 
-  Career { generation: @generation + 1 }
+  Career { dog_id }
 }
 
-// `generation` is that of the dog who set off on the walk.
-pub fn Career.graduate(edit self, grade: Grade, generation: Int) {
-  claim if generation != @generation or grade is :too_wary | :unsafe { self == old self }
-  claim if generation == @generation and grade == :honors { @diploma == Diploma.honors }
-  claim if generation == @generation and grade == :pass {
-    @diploma == ((old @diploma) else Diploma.pass)
-  }
+// `walker` is the dog who set off on the walk.
+pub fn Career.graduate(edit self, grade: Grade, walker: DogId) {
+  claim if walker != @dog_id or grade is :too_wary | :unsafe { self == old self }
+  claim if walker == @dog_id and grade == :honors { @diploma == Diploma.honors }
+  claim if walker == @dog_id and grade == :pass { @diploma == ((old @diploma) else Diploma.pass) }
 
-  if generation != @generation { return }
+  if walker != @dog_id { return }
   match grade {
     :honors => @diploma = Diploma.honors
     :pass => if @diploma is none { @diploma = Diploma.pass }

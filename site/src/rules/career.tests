@@ -18,7 +18,7 @@ test diploma_after {
 test "a new puppy gets no diploma from the last one's walk, and can earn her own" {
   var career = Career()
   career.graduate(:honors, 0)
-  career = career.for_next_puppy()
+  career = Career.for_puppy(1)
   career.graduate(:honors, 0)
   expect career.diploma is none
   career.graduate(:pass, 1)
@@ -80,7 +80,7 @@ test "three good days in a row earn the harness, and a bad one ends only the run
     expect if day < 6 { career.gold_day() is none } else { career.gold_day() == 6 }
   }
 
-  expect not career.for_next_puppy().has_gold_harness()
+  expect not Career.for_puppy(1).has_gold_harness()
 }
 
 test "a day is solo just when she had the harness as she set off, and stays so" (
