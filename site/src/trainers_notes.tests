@@ -5,7 +5,9 @@ import ./rules/decision { decide }
 import ./rules/memory { Lesson, Memory }
 import ./rules/quirks { practice_scenes }
 import ./rules/report { outcome_of }
-import ./rules/schooling { career_of, fully_schooled, lake, puddle, schooled_in }
+import ./rules/schooling {
+  branch, career_of, curb, fully_schooled, go_at, lake, puddle, schooled_in,
+}
 import ./words
 
 with test_tabs
@@ -17,6 +19,25 @@ test "a dog who refuses only the shallowest lake is sent to a deeper one" {
   first_note = tab.texts(css(".note"))[0]
   expect first_note.starts_with("She'd walk into a lake.")
   expect first_note.contains("Open water, 40 cm deep")
+}
+
+test "the note on Theo's height offers a branch that Pip would clear" {
+  tab = open_with(schooled_in([lake(80), curb(10)]))
+  tab.click("Her mind")
+  expect tab.texts(css(".note small", showing: "Branch")) == [
+    "Try this: Branch, 120 cm up, guiding Pip (155 cm)",
+    "Try this: Branch, 160 cm up, guiding Theo (190 cm)",
+  ]
+  expect tab.has_text(css(".note", showing: "160 cm up"), "She forgets that Theo is tall.")
+}
+
+test "going ahead with Theo at a branch that's too low for anyone is not looking up" {
+  var memory = fully_schooled()
+  memory.teach(go_at(branch(120, :theo)))
+  tab = open_with(memory)
+  tab.click("Her mind")
+  expect tab.texts(css(".note strong, .note small"))
+    == ["She doesn't look up.", "Try this: Branch, 120 cm up, guiding Theo (190 cm)"]
 }
 
 test "his all-clear doesn't promise a pass" {
