@@ -3,7 +3,7 @@ import ./decision { decide }
 import ./memory { Memory }
 import ./plan { Prop, volunteers }
 import ./report { outcome_of }
-import ./scene { Scene }
+import ./scene { Partner, Scene }
 
 // The dangerous ones are first.
 pub table Quirk     | symptom: Str                     | cure: Str {
@@ -41,9 +41,29 @@ pub fn notes_on(memory: Memory) -> List<Note> {
   claim every note in result { gets_wrong(memory, note.scene) }
   claim result.is_empty() == every scene in practice_scenes() { not gets_wrong(memory, scene) }
 
+  // A note that blames Theo's height has a branch where his height makes all the difference, and
+  // one that blames her for not looking up has a branch where it makes none.
+  claim every note in result {
+    if note.quirk == :forgets_height {
+      is_too_low(note.scene, :theo)
+        and not is_too_low(note.scene, :pip)
+        and note.scene.partner == :theo
+    }
+  }
+
+  claim every note in result {
+    if note.quirk == :never_looks_up {
+      is_too_low(note.scene, :theo) and is_too_low(note.scene, :pip)
+    }
+  }
+
   found = practice_scenes()
     .filter_map(scene => quirk_in(memory, scene).map(quirk => Note { quirk, scene }))
   Quirk.all.filter_map(quirk => found.first_where(note => note.quirk == quirk))
+}
+
+spec fn is_too_low(scene: Scene, partner: Partner) -> Bool {
+  scene.kind.measure == :clearance and scene.size - partner.height < 5
 }
 
 fn gets_wrong(memory: Memory, scene: Scene) -> Bool {
