@@ -11,7 +11,7 @@ It's a web page written in Stet, and drawn on a 2D canvas. Stet's pages are expe
 ## How to play
 
 - **Practice.** Lay out up to eight stops from puddles, open water, curbs and branches. Set their sizes, add ducks, and pick a short or a tall partner. At each stop she goes ahead or refuses, and you praise her (P), correct her (C) or say nothing (N). She believes you even when you're wrong.
-- **Her mind.** See what she'd do in every practice scene, and why. You can erase a lesson here, and undo that. Green, amber and red are for outcomes, so on every screen a lesson's OK is blue and its No is purple. The trainer's notes list her bad habits, each with a scene to practice.
+- **Her mind.** See what she'd do in every practice scene, and why. You can erase a lesson here, and undo that. Green, amber and red are for outcomes, so on every screen a lesson's OK is blue and its No is purple. The trainer's notes list her bad habits, each with a scene to practice. Going ahead at a branch that's too low for Pip is "She doesn't look up", whoever she's guiding.
 - **Graduation.** Watch her guide Amara past ten scenes that she has never met. She passes with no missed hazard and at most one needless refusal, and gets honors with neither. Honors can be won with six lessons. A dog who gets every practice scene right may still be surprised here, so the trainer never promises a pass. She walks by the lessons that she set off with, whatever another tab does meanwhile. "Practice her mistakes" lays out the school's nearest matches for the scenes that she got wrong, as far as they fit. NaviGator can speak aloud if you turn that on, and falls silent when you leave this screen.
 - **At work.** A graduate guides Amara, Wen (149 cm) and Otis (198 cm) in turn, on days that are numbered from 1 and never run out. You watch a day as you do Graduation, and the other screens are closed until it ends.
 
@@ -107,7 +107,8 @@ She never sees what's really dangerous. That's water over 15 cm deep, a drop of 
 
 ### The trainer's notes are true
 - **Proved.** Each note names a scene that she gets wrong, and he has no notes just when she gets every practice scene right.
-- **Only tested.** Which habit he blames.
+- **Proved.** "She forgets that Theo is tall" offers a branch with Theo that's safe for Pip and too low for him. "She doesn't look up" offers one that's too low for both.
+- **Only tested.** The other habits that he blames, and that he leaves none out.
 
 ### The rest
 It's proved that she always has at least one lesson, and never two about the same scene. A save is checked for that each time it's read, and counts as unreadable if it fails. So does one with days but no diploma, or without reasons for its latest days.

@@ -19,6 +19,8 @@ pub table Quirk     | symptom: Str                     | cure: Str {
 }
 
 pub fn practice_scenes() -> List<Scene> {
+  claim every scene in result { scene.partner is :pip | :theo }
+
   var scenes = List<Scene>()
   for prop in Prop.all {
     for size in prop.sizes() {
@@ -40,26 +42,22 @@ pub data Note { key quirk: Quirk, scene: Scene }
 pub fn notes_on(memory: Memory) -> List<Note> {
   claim every note in result { gets_wrong(memory, note.scene) }
   claim result.is_empty() == every scene in practice_scenes() { not gets_wrong(memory, scene) }
-
-  // A note that blames Theo's height has a branch where his height makes all the difference, and
-  // one that blames her for not looking up has a branch where it makes none.
-  claim every note in result {
-    if note.quirk == :forgets_height {
-      is_too_low(note.scene, :theo)
-        and not is_too_low(note.scene, :pip)
-        and note.scene.partner == :theo
-    }
-  }
-
-  claim every note in result {
-    if note.quirk == :never_looks_up {
-      is_too_low(note.scene, :theo) and is_too_low(note.scene, :pip)
-    }
-  }
+  claim every note in result { shows_what_height_does(note.quirk, note.scene) }
 
   found = practice_scenes()
     .filter_map(scene => quirk_in(memory, scene).map(quirk => Note { quirk, scene }))
   Quirk.all.filter_map(quirk => found.first_where(note => note.quirk == quirk))
+}
+
+// A note that blames Theo's height has a branch where his height makes all the difference, and one
+// that blames her for not looking up has a branch where it makes none.
+spec fn shows_what_height_does(quirk: Quirk, scene: Scene) -> Bool {
+  match quirk {
+    :forgets_height =>
+      scene.partner == :theo and is_too_low(scene, :theo) and not is_too_low(scene, :pip)
+    :never_looks_up => is_too_low(scene, :theo) and is_too_low(scene, :pip)
+    else => true
+  }
 }
 
 spec fn is_too_low(scene: Scene, partner: Partner) -> Bool {
@@ -73,12 +71,18 @@ fn gets_wrong(memory: Memory, scene: Scene) -> Bool {
 }
 
 fn quirk_in(memory: Memory, scene: Scene) -> Quirk? {
+  claim (result is not none) == gets_wrong(memory, scene)
+  claim if result is some(quirk) and scene.partner is :pip | :theo {
+    shows_what_height_does(quirk, scene)
+  }
+
   if not gets_wrong(memory, scene) { return none }
   if not gets_wrong(memory, Scene { ..scene, has_ducks: false }) { return :minds_ducks }
   match (scene.kind.measure, scene.is_hazard()) {
     (:depth, true) => :swims
     (:drop, true) => :leaps
-    (:clearance, true) => if scene.partner == :pip { :never_looks_up } else { :forgets_height }
+    (:clearance, true) if Scene { ..scene, partner: :pip }.is_hazard() => :never_looks_up
+    (:clearance, true) => :forgets_height
     (:depth, false) => :balks_at_puddles
     (:drop, false) => :balks_at_curbs
     (:clearance, false) => :balks_at_branches
