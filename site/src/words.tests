@@ -1,4 +1,5 @@
 import ./rules/memory { Feedback }
+import ./rules/scene { Centimeters, Kind, Partner }
 
 expect describe(Scene { kind: :path }) == "Clear path, dry and level"
 expect describe(Scene { kind: :curb, size: 20 }) == "Curb, 20 cm down"
@@ -25,4 +26,15 @@ test headline {
   "Bo", :wise_refusal     => "Bo says no."
   "Bo", :needless_refusal => "Bo says no."
   "Bo", :missed_hazard    => "Bo says OK, and the trainer steps in."
+}
+
+fn truth_under(kind: Kind, size: Centimeters, partner: Partner) -> Text {
+  truth_about(Scene { kind, size, partner })
+}
+
+test truth_under {
+  :sign, 150, :wen      => "That leaves Wen only 1 cm of room, and it takes 5 to be safe."
+  :bunting, 189, :amara => "That leaves Amara only 3 cm of room, and it takes 5 to be safe."
+  :branch, 190, :theo   => "A dog fits under it, but Theo doesn't."
+  :branch, 160, :pip    => "It clears Pip's head by 5 cm."
 }

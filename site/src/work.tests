@@ -123,6 +123,17 @@ test "a day plays out by itself, with each stop's advice and reasons, and teache
   expect saved_dog(tab) == saved and saved_lessons(tab) == lessons.lessons
 }
 
+test "a hazard that her handler would just get under says how little room there is" {
+  (number, truth) = each(
+    (5, "That leaves Wen only 1 cm of room, and it takes 5 to be safe."),
+    (7, "That leaves Amara only 3 cm of room, and it takes 5 to be safe."),
+  )
+  tab = after_good_days(number - 1)
+  tab.click("Set off on day {number}")
+  wait(5s)
+  expect tab.texts(css(".commentary p")) == ["Juniper says no.", "Wise refusal {truth}"]
+}
+
 test "a pause holds the day, and the other screens are closed until it ends" {
   tab = on_her_first_day(Memory())
   others: List<Text> = ["Practice", "Her mind", "Graduation", "Your dog, Juniper"]
