@@ -38,3 +38,17 @@ test truth_under {
   :branch, 190, :theo   => "A dog fits under it, but Theo doesn't."
   :branch, 160, :pip    => "It clears Pip's head by 5 cm."
 }
+
+test "the line about anything overhead agrees with the two heights in the picture" {
+  for kind in Kind.all.filter(it => it.measure == :clearance) {
+    for partner in Partner.all {
+      for size in 0..=250 {
+        (line, room) = (truth_under(kind, size, partner), size - partner.height)
+        figures = line.words().list().filter_map(word => word.to_int())
+        expect line.contains(partner.label) and line.contains("doesn't") == (room <= 0)
+        expect line.contains("clears") == not Scene { kind, size, partner }.is_hazard()
+        expect figures.first() == if room > 0 { some(room) } else { none }
+      }
+    }
+  }
+}
