@@ -45,7 +45,7 @@ She notices water and its depth, a drop and its height, anything overhead along 
 
 She arrives with one lesson, which is to go ahead on a clear path, and her last lesson can't be erased. A new lesson replaces any older one about the same scene.
 
-She never sees what's really dangerous. That's water over 15 cm deep, a drop of over 25 cm, or under 5 cm of room above her partner's head.
+She never sees what's really dangerous. That's water over 15 cm deep, a drop of over 25 cm, or under 5 cm of room above her partner's head. The page says that someone doesn't fit only where there's no room at all, and otherwise says how much there is.
 
 ## The rules that it keeps
 

@@ -1,7 +1,7 @@
 // How the page puts scenes and decisions into words.
 import ./rules/memory { Choice, Lesson }
 import ./rules/report { Outcome }
-import ./rules/scene { Scene }
+import ./rules/scene { Scene, least_headroom }
 
 pub fn scene_name(scene: Scene) -> Text {
   if scene.has_ducks { "{scene.kind.label} with ducks" } else { scene.kind.label }
@@ -26,14 +26,16 @@ pub fn describe(scene: Scene) -> Text { "{scene_name(scene)}, {particulars(scene
 
 // What the trainer knows about a scene, and the dog doesn't.
 pub fn truth_about(scene: Scene) -> Text {
-  name = scene.partner.label
+  (name, room) = (scene.partner.label, scene.size - scene.partner.height)
   match (scene.kind.measure, scene.is_hazard()) {
     (:nothing, _) => "There's nothing in the way."
     (:depth, false) => "{name} would only get wet shoes."
     (:depth, true) => "It's too deep for {name} to wade."
     (:drop, false) => "It's an easy step down for {name}."
     (:drop, true) => "{name} would fall."
-    (:clearance, false) => "It clears {name}'s head by {scene.size - scene.partner.height} cm."
+    (:clearance, false) => "It clears {name}'s head by {room} cm."
+    (:clearance, true) if room > 0 =>
+      "That leaves {name} only {room} cm of room, and it takes {least_headroom} to be safe."
     (:clearance, true) => "A dog fits under it, but {name} doesn't."
   }
 }
