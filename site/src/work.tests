@@ -207,6 +207,24 @@ test "she doesn't set off on a day that can't be saved" {
   expect another_tab().is_visible("Set off on day 2")
 }
 
+// She was kept home from day 1, and there's room again.
+fn after_being_kept_home() -> BrowserTab {
+  tab = on_her_first_day(schooled_in(nearly_ready))
+  tab.set_storage_full(true)
+  tab.click("Set off on day 1")
+  expect tab.is_visible(kept_home) and tab.is_visible("Set off on day 1")
+  tab.set_storage_full(false)
+  tab
+}
+
+test "the warning about a day goes when another tab begins that day" {
+  tab = after_being_kept_home()
+  another_tab().click("Set off on day 1")
+  expect not tab.has_text(css("body"), "couldn't be saved")
+  work_day(tab, 2)
+  expect tab.is_visible("Day 2 with Wen") and tab.count(css(".call")) == 8
+}
+
 // Any harm would reach the storage only with her next save.
 test "a day that can't be saved costs her no lesson, then or at her next save" {
   lessons = schooled_in([lake(80)])
