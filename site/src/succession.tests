@@ -3,12 +3,12 @@
 import json { Json }
 import test_tabs { BrowserTab, css }
 import ./playing {
-  another_tab, nearly_ready, open_with, rename_in, save_of, saved_dog, start_over_in,
-  walk_graduation,
+  another_tab, kept_home, nearly_ready, open_at_work, open_with, rename_in, save_of, saved_dog,
+  start_over_in, walk_graduation, work_day,
 }
 import ./rules/career { Career }
 import ./rules/memory { Memory }
-import ./rules/schooling { lake, schooled_in }
+import ./rules/schooling { career_of, lake, schooled_in }
 
 with test_tabs
 
@@ -66,4 +66,30 @@ test "a new puppy gets no diploma, lesson or record from an earlier dog" {
   expect home.stored(:local, "dog") == puppy and home.has_text(css(".notebook h2"), "has 1 lesson")
   examined.click("At work")
   expect examined.has_text(css("main"), "must graduate first")
+}
+
+test "the warning about a day lasts just while the same dog still has that day ahead of her" {
+  set_time_limit(120s)
+  (events, is_begun): (List<Event>, Bool) = each(
+    ([:rename], false),
+    ([:rename], true),
+    ([:start_over], false),
+    ([:clear, :rename], false),
+    ([:spoil, :rename], false),
+  )
+  ready = schooled_in(nearly_ready)
+  tab = open_at_work(ready, career_of(ready, 0))
+  tab.set_storage_full(true)
+  tab.click("Set off on day 1")
+  tab.set_storage_full(false)
+
+  // Whoever she is afterward, she graduates, so that At work has a day to offer.
+  actor = if each(true, false) { tab } else { another_tab() }
+  play(actor, events)
+  reteach(actor, ready)
+  walk_graduation(actor)
+  actor.click("At work")
+  if is_begun { work_day(actor, 1) }
+  expect tab.is_visible(if is_begun { "Set off on day 2" } else { "Set off on day 1" })
+  expect tab.is_visible(kept_home) == (events == [Event.rename] and not is_begun)
 }
