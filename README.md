@@ -22,7 +22,7 @@ Everything fits a window that's 320 px wide, whatever her name. Only a walk has 
 - **The diploma.** Finishing Graduation with a pass or honors earns it, and she can't work without it. A pass can rise to honors, and no later walk lowers it.
 - **A day's route** depends only on its number, and no two of the first 100 are alike. It has four hazards and four safe stops in mixed order, and both sets have water, a drop and something overhead. Two to four have ducks, and at least four are within 15 cm of a hazard's limit. She can tell each from every practice scene.
 - **Every day can be won.** The school's nearest matches for a stop are all hazards if it's one, and all safe if it isn't. Pip stands in for Wen, and Theo for the others. A dog who has been taught the right thing in all 132 practice scenes makes no mistake on any day.
-- **A day is walked once.** Its whole result is saved as she sets off, and if it can't be saved she stays home, with all her lessons. She walks by the lessons that she set off with, whatever another tab does meanwhile. That tab gives nothing away before she gets there, while another tab, or a reload, shows the result and offers the next day.
+- **A day is walked once.** Its whole result is saved as she sets off, and if it can't be saved she stays home, with all her lessons. A warning says so until that day is begun or she's replaced, in any tab. She walks by the lessons that she set off with, whatever another tab does meanwhile. That tab gives nothing away before she gets there, while another tab, or a reload, shows the result and offers the next day.
 - **Her record** has each day that she has begun exactly once, newest first, and totals the three counts apart. The latest 20 reopen as reports, with the lessons and shares that decided them then. Neither a day's counts nor its reasons ever change. "Practice her mistakes" uses that day's stand-in, and leaves the day in the record. Working, or looking at her record, never changes her lessons.
 - **The gold harness.** A good day has no missed hazard and at most one needless refusal. Three in a row earn the harness, which she wears on every screen from the end of that walk. That day's report has the celebration, whenever it's opened.
 - **Going solo.** Every day after the one that earned the harness is solo, however badly it goes, and its heading says so. A day is solo just when she had the harness as she set off, and stays so for its whole walk and whenever it's reopened. The trainer waves them off, nobody walks behind them, and he's waiting just past the banner at the end. It changes none of her choices, counts or reasons.
@@ -94,7 +94,7 @@ She never sees what's really dangerous. That's water over 15 cm deep, a drop of 
 - **Proved.** A pass or honors earns the diploma, and nothing else does. Only Graduation awards one, and no later walk lowers it.
 - **Proved.** Only Set off adds a day, and only if she has a diploma. It adds the next day, with the choices that her lessons give and their counts. No later day or Graduation changes an earlier day's counts or reasons, and just the latest 20 days keep their reasons.
 - **Proved.** Her run is the number of good days since her last bad one. The harness comes with the first three in a row, and later days can't take it away.
-- **Only tested.** That the diploma waits for the end of the walk, and goes to the dog who walked it. That a new puppy gets nothing, however she came, even from a walk in another tab. That a day which can't be saved isn't begun, and that two tabs take different days. That the walk which you watch is the one that was saved, and gives nothing away early. The record's totals.
+- **Only tested.** That the diploma waits for the end of the walk, and goes to the dog who walked it. That a new puppy gets nothing, however she came, even from a walk in another tab. That a day which can't be saved isn't begun, how long its warning lasts, and that two tabs take different days. That the walk which you watch is the one that was saved, and gives nothing away early. The record's totals.
 
 ### She goes solo once she has the harness
 - **Proved.** A day is solo just when she had the harness as she set off, and neither that day nor any later one changes that. A day's result depends only on its number and her lessons, so going solo changes no choice, count or reason.
@@ -103,7 +103,7 @@ She never sees what's really dangerous. That's water over 15 cm deep, a drop of 
 
 ### Working never changes her lessons
 - **Proved.** Adding a day to her record changes nothing else about her.
-- **Only tested.** That nothing else on At work changes her lessons, such as saving the day or taking back one that couldn't be saved. The tests compare her lessons after a day, after a day that couldn't be saved, and after looking at her record.
+- **Only tested.** That nothing else on At work changes her lessons, such as saving the day, or failing to. The tests compare her lessons after a day, after a day that couldn't be saved, and after looking at her record.
 
 ### The trainer's notes are true
 - **Proved.** Each note names a scene that she gets wrong, and he has no notes just when she gets every practice scene right.

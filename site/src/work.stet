@@ -5,7 +5,7 @@ import ./kennel { Departure }
 import ./record { Record }
 import ./report_card { ReportCard, shot_for }
 import ./rules/advice { legs_on }
-import ./rules/career { Career, Diploma }
+import ./rules/career { Career, Diploma, DogId }
 import ./rules/plan { Plan }
 import ./rules/report { Grade, report_on }
 import ./rules/route { rehearsal_of }
@@ -25,7 +25,9 @@ var day: DayNumber = 1
 var is_solo = false
 var inspected: Size? = none
 var is_paused = false
-var was_kept_home = false
+
+// This is the dog and the day that last couldn't be saved.
+var failed_start: (DogId?, DayNumber)? = none
 
 // She walks by the lessons that decided the saved day, though another tab may change her meanwhile.
 var departure = Departure {}
@@ -34,6 +36,7 @@ pub live is_underway = @outing is some(outing) and outing.phase != :finished
 live next_day = kennel.career.next_day()
 live is_next_solo = kennel.career.is_solo(@next_day)
 live can_work = kennel.career.diploma is not none
+live is_kept_home = @can_work and @failed_start == (kennel.dog_id, @next_day)
 
 // The day is saved already, so until she's home this tab shows her career without it.
 live career_so_far = if @is_underway and @departure.career.dog_id == kennel.dog_id {
@@ -48,7 +51,7 @@ live is_gold_day =
 
 fn set_off() {
   begun = kennel.begin_day()
-  @was_kept_home = begun is none and @can_work
+  if begun is none and @can_work { @failed_start = (kennel.dog_id, @next_day) }
   @departure = begun else return
   today = @departure.career.next_day()
   show(@departure.career, today, Walk(route_on(today)))
@@ -121,7 +124,7 @@ pub view Work(on.rehearse: Plan) {
   <Stage shot={present_shot()} hides_gold={not @career_so_far.has_gold_harness()}>
     if @can_work or @outing is not none { <Voice line={voice_line()}/> }
   </Stage>
-  if @was_kept_home and @can_work {
+  if @is_kept_home {
     <p class="alert warning" role="alert">"The day couldn't be saved, so she hasn't set off."</p>
   }
   match @outing {
