@@ -8,7 +8,7 @@ import ./rules/memory { Memory, puppy_school }
 import ./rules/quirks { practice_scenes }
 import ./rules/workday { route_on }
 import ./rules/scene { Partner, Scene }
-import ./rules/schooling { career_of, curb, fully_schooled, lake, schooled_in }
+import ./rules/schooling { branch, career_of, curb, fully_schooled, lake, schooled_in }
 
 with test_tabs
 
@@ -268,6 +268,26 @@ fn color_in(tab: BrowserTab, canvas: BoundingBox, along: F64, up: F64) -> TestCo
   tab.color_at(css(".stage canvas"), x, y)
 }
 
+// Nothing else at the label's height is as white as it and her bubble, so a gap is a column with no
+// white.
+fn white_columns(tab: BrowserTab, heights: [Int]) -> Text {
+  canvas = tab.bounding_box(css(".stage canvas"))
+  var columns = ""
+  for along in -225..-150 by 4 {
+    is_white = heights.any(up => color_in(tab, canvas, F64(along), F64(up)).b > 236)
+    columns.add(if is_white { "#" } else { " " })
+  }
+
+  columns
+}
+
+fn label_rows(partner: Partner) -> List<Int> { [11, 17, 22, 32].map(rise => partner.height + rise) }
+
+fn expect_gap_beside_label(tab: BrowserTab, partner: Partner) {
+  columns = white_columns(tab, label_rows(partner))
+  expect columns.starts_with("#") and columns.contains("  ") and columns.ends_with("#")
+}
+
 test "her No doesn't touch Wen's height label, on a desk or a phone" {
   set_time_limit(120s)
   tab = after_good_days(1)
@@ -275,17 +295,23 @@ test "her No doesn't touch Wen's height label, on a desk or a phone" {
   tab.click("Set off on day 2")
   wait(5s)
   expect tab.name_of(css(".stage canvas")) == "Branch, 146 cm up, guiding Wen (149 cm)"
+  expect_gap_beside_label(tab, :wen)
+}
 
-  // Nothing else at the label's height is as white as these two, so a gap is a column with no
-  // white.
-  canvas = tab.bounding_box(css(".stage canvas"))
-  var columns = ""
-  for along in -225..-150 by 4 {
-    is_white = [160.0, 166.0, 171.0, 181.0].any(up => color_in(tab, canvas, F64(along), up).b > 236)
-    columns.add(if is_white { "#" } else { " " })
+test "her No doesn't touch Pip's height label, on a walk or in her mind" {
+  set_time_limit(120s)
+  tab = open_with(schooled_in([branch(140, :pip)]))
+  tab.resize(each(1280, 320), 800)
+  for step in ["Remove", "Remove", "Remove", "Start the walk"] { tab.click(step) }
+  wait(4s)
+  expect tab.name_of(css(".stage canvas")) == "Branch, 140 cm up, guiding Pip (155 cm)"
+  expect_gap_beside_label(tab, :pip)
+  for step in ["Her mind", "Branch, 140 cm up, guiding Pip (155 cm). Wise refusal"] {
+    tab.click(step)
   }
 
-  expect columns.starts_with("#") and columns.contains("  ") and columns.ends_with("#")
+  wait(1500ms)
+  expect_gap_beside_label(tab, :pip)
 }
 
 // The camera keeps a trainer who follows at one place, and on the side path he's higher up.
