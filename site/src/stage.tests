@@ -1,11 +1,14 @@
+import json
 import test_tabs { BoundingBox, BrowserTab, TestColor, css, wait }
 import ./playing {
   after_good_days, another_tab, nearly_ready, open_at_work, open_with, save_of, start_over_in,
   walk_graduation, walk_tally, work_day,
 }
 import ./rules/career { Career }
+import ./rules/decision { Decision, decide }
 import ./rules/memory { Memory, puppy_school }
 import ./rules/quirks { practice_scenes }
+import ./rules/report { report_on }
 import ./rules/workday { route_on }
 import ./rules/scene { Partner, Scene }
 import ./rules/schooling { branch, career_of, curb, fully_schooled, lake, schooled_in }
@@ -312,6 +315,27 @@ test "her No doesn't touch Pip's height label, on a walk or in her mind" {
 
   wait(1500ms)
   expect_gap_beside_label(tab, :pip)
+}
+
+// No day gives her Pip or Theo, so this writes a day with one stop into her record.
+fn with_one_stop(made: Decision) -> Career {
+  (counts, decisions) = (json.encode(report_on([made])), json.encode([made]))
+  json.decode<Career>("\{\"diploma\":\"pass\",\"days\":[{counts}],\"recent\":[{decisions}]}")
+}
+
+test "neither of her answers touches any partner's height label" {
+  set_time_limit(120s)
+  scene = branch(140, each(Partner.all))
+  lessons = each(Memory(), schooled_in([scene]))
+  tab = open_at_work(lessons, with_one_stop(decide(lessons, scene)))
+  tab.click("Reopen day 1")
+  choose_stop(tab, 0)
+
+  // Her bubble either passes under the label, or stands apart from it.
+  level = white_columns(tab, label_rows(scene.partner))
+  (label, beyond) = level.cut(' ')
+  expect not label.is_empty() and (beyond else "").starts_with(" ")
+  expect white_columns(tab, [scene.partner.height + 4])[..label.size].is_blank()
 }
 
 // The camera keeps a trainer who follows at one place, and on the side path he's higher up.
