@@ -15,7 +15,7 @@ It's a web page written in Stet, and drawn on a 2D canvas. Stet's pages are expe
 - **Graduation.** Watch her guide Amara past ten scenes that she has never met. She passes with no missed hazard and at most one needless refusal, and gets honors with neither. Honors can be won with six lessons. A dog who gets every practice scene right may still be surprised here, so the trainer never promises a pass. She walks by the lessons that she set off with, whatever another tab does meanwhile. "Practice her mistakes" lays out the school's nearest matches for the scenes that she got wrong, as far as they fit. NaviGator can speak aloud if you turn that on, and falls silent when you leave this screen.
 - **At work.** A graduate guides Amara, Wen (149 cm) and Otis (198 cm) in turn, on days that are numbered from 1 and never run out. You watch a day as you do Graduation, and the other screens are closed until it ends.
 
-Everything fits a window that's 320 px wide, whatever her name. Only a walk has a finish banner.
+Everything fits a window that's 320 px wide, whatever her name. Her bubble keeps clear of her partner's height label. Only a walk has a finish banner.
 
 ## Her working life
 

@@ -5,6 +5,12 @@ import ./pen { Pen, ink, paper }
 import ./people { Figure, Gesture, Person }
 import ./staging { Beat, Places, Spot }
 
+// Her "No." is the taller of her two answers, and its top is this far above the path.
+const no_rise = 106.0
+const no_scale = 1.6
+const bubble_height = 48.0
+pub const top_of_her_no = no_rise + bubble_height * no_scale
+
 pub data Party {
   partner: Partner,
   coat: Coat,
@@ -110,7 +116,7 @@ pub fn Party.draw_speech(self, pen: Pen, elapsed: F64) {
 fn Party.draw_her_answer(self, pen: Pen, growth: F64) {
   x = @places.dog.x + 12.0
   if mood_in(@beat) == :firm {
-    pen.at(x + 20.0, -106.0, () => draw_bubble(pen, "No.", "#b5372b"), scale: growth * 1.6)
+    pen.at(x + 20.0, -no_rise, () => draw_bubble(pen, "No.", "#b5372b"), scale: growth * no_scale)
   } else {
     pen.at(x, -102.0, () => draw_bubble(pen, "OK!", "#24705a"), scale: growth * 0.9)
   }
@@ -130,7 +136,7 @@ fn Party.draw_hearts(self, pen: Pen, progress: F64) {
 fn draw_bubble(pen: Pen, text: Str, color: Str) {
   width = pen.width_of(text, 22.0) + 28.0
   pen.box(-width / 2.0, -45.0, width, 38.0, "#33291f30", corner: 17.0)
-  pen.box(-width / 2.0, -48.0, width, 38.0, paper, corner: 17.0)
+  pen.box(-width / 2.0, -bubble_height, width, 38.0, paper, corner: 17.0)
   pen.shape("M-5 -12 L-2 0 L9 -12 Z", paper)
   pen.write(text, 0.0, -28.0, 22.0, color)
 }

@@ -111,7 +111,7 @@ fn draw_measurements(pen: Pen, scene: Scene, partner: Spot) {
   crown = -F64(scene.partner.height)
   pen.dashes("M{partner.x - 30.0} {crown} H150", "#33291f90", 1.8)
 
-  // Wen's label is level with the dog's "No.", so it stands back from that.
-  label_x = if scene.partner == :wen { partner.x - 26.0 } else { partner.x }
+  // A short partner's label is level with the dog's "No.", so it stands back from that.
+  label_x = if -crown < party.top_of_her_no { partner.x - 26.0 } else { partner.x }
   scenery.draw_tag(pen, "{scene.partner.height} cm", label_x, crown - 22.0)
 }
