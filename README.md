@@ -75,8 +75,8 @@ She never sees what's really dangerous. That's water over 15 cm deep, a drop of 
 - **Only tested.** That those three other saves leave her lessons alone.
 
 ### Undo brings back just the lesson that was erased
-- **Proved.** If her lessons are still as a Forget left them, undoing it makes them exactly what they were, in the same order. Otherwise it changes nothing. Nor does it change a dog with another id than the one who forgot.
-- **Only tested.** That Undo is for the latest Forget, when its offer begins and ends, and that each new puppy gets her own id, which is drawn at random.
+- **Proved.** If she has the id that's kept with a Forget, and her lessons are still as it left them, undoing it makes them exactly what they were, in the same order. Otherwise it changes nothing.
+- **Only tested.** That Undo is for the latest Forget, and when its offer begins and ends. That the id which is kept is that of the dog who forgot, and that each new puppy gets her own, which is drawn at random.
 
 ### The report counts the two mistakes apart
 - **Proved.** Missed hazards are her go-aheads at hazards, and needless refusals are her refusals of safe scenes. With the right calls, they add up to all her decisions. Those counts give the grade, as set out under Graduation, so a dog who passes has refused every hazard on the walk.

@@ -30,8 +30,9 @@ claim never uses practice.give except [practice.ReplyButton, press]
 claim never uses Memory.forget except [kennel.forget]
 claim never uses kennel.forget except [notebook.ForgetButton]
 
-// Only the notebook's Undo button brings a lesson back.
-claim never uses Memory.undo except [kennel.undo_forget]
+// Only the notebook's Undo button brings a lesson back, and only to the dog who forgot it.
+claim never uses Memory.undo except [kennel.Pupil.undo]
+claim never uses kennel.Pupil.undo except [kennel.undo_forget]
 claim never uses kennel.undo_forget except [notebook.UndoOffer]
 
 claim never uses Storage.set except [

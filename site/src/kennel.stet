@@ -117,7 +117,11 @@ pub fn forget(lesson: Lesson) {
 }
 
 fn Pupil.undo(edit self, forgetting: Forgetting) {
-  claim if forgetting.dog_id != old @career.dog_id { identical(self, old self) }
+  claim if forgetting.dog_id == old @career.dog_id {
+    Memory.undo(_, forgetting.erasure) called
+  } else {
+    identical(self, old self)
+  }
 
   if forgetting.dog_id == @career.dog_id { @memory.undo(forgetting.erasure) }
 }
