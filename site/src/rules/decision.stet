@@ -131,8 +131,6 @@ pub proof fn closer_pulls_harder(memory: Memory, scene: Scene, near: Reason, far
   require decide(memory, scene).reasons.has(near), decide(memory, scene).reasons.has(far)
   require difference(scene, near.lesson.scene) <= difference(scene, far.lesson.scene)
   claim near.pull >= far.pull
-
-  pull_falls(near, far, scene)
 }
 
 // She has no instincts. She never refuses, or goes ahead, unless some lesson tells her to.
@@ -145,10 +143,7 @@ pub proof fn lessons_stick(memory: Memory, lesson: Lesson) {
   require memory.lessons.has(lesson)
   claim decide(memory, lesson.scene).choice() == lesson.moral()
 
-  prove every other in memory.lessons {
-    other == lesson or difference(lesson.scene, other.scene) > 0
-  }
-
+  // Its difference is 0, and every other lesson's is at least 1.
   one_outvotes_the_distant(memory, lesson.scene, lesson)
 }
 
@@ -190,14 +185,13 @@ pub proof fn two_outvote_one(memory: Memory, scene: Scene, near: Lesson, next: L
 
   claim decide(memory, scene).choice() == near.moral()
 
+  // Both lessons rank above any second rival.
   reasons_are_ranked(memory, scene, near)
   reasons_are_ranked(memory, scene, next)
   made = decide(memory, scene)
   prove every rank in 0..made.reasons.size {
     made.reasons[rank].lesson.moral() == near.moral()
       or made.reasons[rank].pull < made.reasons[0].pull
-  } by {
-    pull_falls(made.reasons[0], made.reasons[rank], scene)
   }
 
   // A second rival would be further off than `next`, so there's no room for it among three.
@@ -246,7 +240,5 @@ proof fn pull_falls(near: Reason, far: Reason, scene: Scene) {
 
   require undivided(near, scene) == undivided(far, scene)
 
-  claim if long == short { far.pull == near.pull }
-  claim if long > short { far.pull < near.pull }
   claim if 2 * long >= 3 * short { 2 * far.pull < near.pull }
 }

@@ -111,7 +111,6 @@ proof fn water_is_won(memory: Memory, stop: Scene) {
   require is_schooled(memory), is_at_work(stop), stop.kind.measure == :depth
   claim gets_right(memory, stop)
 
-  matches_agree(stop)
   near = lesson_about(memory, nearest(stop))
   lesson_stands_for(memory, stop, nearest(stop))
 
