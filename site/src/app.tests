@@ -1,5 +1,5 @@
-import test_tabs { css, open_blank_tab, open_tab, wait }
-import ./playing { nearly_ready, open_at_work }
+import test_tabs { css, open_tab, wait }
+import ./playing { nearly_ready, open_at_work, open_on }
 import ./rules/schooling { career_of, fully_schooled, schooled_in }
 
 with test_tabs
@@ -13,9 +13,7 @@ test "the park is drawn, with the sky above and the soil below" {
 }
 
 test "a newcomer is welcomed, and so is someone whose save can't be read" {
-  tab = open_blank_tab()
-  tab.store(:local, "dog", each(none, "woof", `{"memory":{"lessons":[]}}`))
-  tab.visit("/")
+  tab = open_on(each(none, "woof", `{"memory":{"lessons":[]}}`))
   expect tab.has_text(css(".caption"), "This is Juniper.")
   tab.click("Start the walk")
   expect tab.count(css(".caption")) == 0
@@ -39,8 +37,7 @@ test "every screen fits a phone" {
 
 test "nothing that a person might do breaks the page" {
   set_time_limit(120s)
-  tab = open_tab("/")
-  tab.set_frame_rate(2)
+  tab = open_on(none)
   tab.click(each("Start the walk", "Her mind", "Graduation"))
   tab.run_random_steps(50)
 }

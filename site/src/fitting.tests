@@ -1,6 +1,6 @@
 // The page has to fit the narrowest phone.
 import test_tabs { BrowserTab, css, wait }
-import ./playing { nearly_ready, open_with, save_of }
+import ./playing { nearly_ready, open_with, rename_in, save_of }
 import ./rules/career { Career }
 import ./rules/memory { Memory }
 import ./rules/schooling { branch, career_of, fully_schooled, schooled_in, with_ducks }
@@ -10,9 +10,7 @@ with test_tabs
 fn on_a_small_phone(lessons: Memory, name: Str, career: Career? = none) -> BrowserTab {
   tab = open_with(lessons, career)
   tab.resize(320, 640)
-  tab.click("Your dog, Juniper")
-  tab.type("Name", name)
-  tab.click("Save")
+  rename_in(tab, name)
   expect tab.is_visible("Your dog, {name}")
   tab
 }

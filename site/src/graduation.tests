@@ -1,5 +1,8 @@
-import test_tabs { BrowserTab, css, open_tab, wait }
-import ./playing { expect_reasons, expect_tally, nearly_ready, open_with, saved_dog, saved_lessons }
+import test_tabs { BrowserTab, css, wait }
+import ./playing {
+  another_tab, expect_reasons, expect_tally, nearly_ready, open_with, saved_dog, saved_lessons,
+  start_graduation, walk_graduation,
+}
 import ./rules/decision { decide }
 import ./rules/quirks { practice_scenes }
 import ./rules/schooling { branch, curb, lake, schooled_in }
@@ -8,8 +11,13 @@ with test_tabs
 
 fn set_off(education: [Scene]) -> BrowserTab {
   tab = open_with(schooled_in(education))
-  tab.click("Graduation")
-  tab.click("Hand over the harness")
+  start_graduation(tab)
+  tab
+}
+
+fn at_the_report(education: [Scene]) -> BrowserTab {
+  tab = open_with(schooled_in(education))
+  walk_graduation(tab)
   tab
 }
 
@@ -29,8 +37,7 @@ test "the walk plays out by itself, ends as a skipped one does, and teaches her 
     == ["Right calls 5", "Missed hazards 3", "Needless refusals 2"]
   expect tab.is_visible("Not this time")
   calls = tab.texts(css(".call"))
-  tab.click("Walk it again")
-  tab.click("Skip to the report")
+  walk_graduation(tab)
   expect tab.texts(css(".call")) == calls
 
   tab.click("Stop 3: Puddle. Needless refusal")
@@ -89,21 +96,19 @@ test "a key on graduation day doesn't answer a practice walk that was left waiti
 
 test "another tab can't change the lessons that she set off with, until she walks again" {
   tab = set_off(nearly_ready + [branch(220, :theo)])
-  other = open_tab("/")
-  other.set_frame_rate(2)
+  other = another_tab()
   for step in ["Her mind", "Forget Curb, 40 cm down"] { other.click(step) }
   expect tab.texts(css(".name-tag")) == ["Juniper 6 lessons"]
   other.close()
   if each(true, false) { tab.click("Skip to the report") } else { wait(100s) }
   expect tab.texts(css(".tally dd")) == ["10", "0", "0"]
   expect tab.is_visible("She did it with 7 lessons. Par is 6.")
-  for step in ["Walk it again", "Skip to the report"] { tab.click(step) }
+  walk_graduation(tab)
   expect tab.texts(css(".tally dd")) == ["9", "1", "0"]
 }
 
 test "a dog who knows everything gets her diploma" {
-  tab = set_off(practice_scenes())
-  tab.click("Skip to the report")
+  tab = at_the_report(practice_scenes())
   expect tab.is_visible("Juniper graduates with honors")
     and not tab.is_visible("Practice her mistakes")
   expect tab.is_visible("She did it with 92 lessons. Par is 6.")
@@ -142,8 +147,7 @@ test "each grade has its own verdict, and only the two that pass have a diploma"
       0,
     ),
   )
-  tab = set_off(education)
-  tab.click("Skip to the report")
+  tab = at_the_report(education)
   expect tab.texts(css(".tally dd")).join(", ") == tally
   expect tab.texts(css(".verdict h2, .verdict p")) == [title, remark]
   expect tab.count(css(".diploma")) == diplomas
@@ -158,8 +162,7 @@ fn reasons(tab: BrowserTab) -> Text {
 }
 
 test "each stop in the report shows its own three lessons, and looking leaves her save alone" {
-  tab = set_off(nearly_ready)
-  tab.click("Skip to the report")
+  tab = at_the_report(nearly_ready)
   expect saved_lessons(tab) == schooled_in(nearly_ready).lessons
   before = saved_dog(tab)
 
@@ -191,14 +194,12 @@ test "each stop in the report shows its own three lessons, and looking leaves he
 }
 
 test "a dog who refuses everything doesn't graduate" {
-  tab = set_off([lake(80), curb(40), branch(140, :pip)])
-  tab.click("Skip to the report")
+  tab = at_the_report([lake(80), curb(40), branch(140, :pip)])
   expect tab.is_visible("Safe, but very late") and tab.texts(css(".tally dd")) == ["6", "0", "4"]
 }
 
 test "her mistakes become the next practice walk" {
-  tab = set_off([lake(80)])
-  tab.click("Skip to the report")
+  tab = at_the_report([lake(80)])
   tab.click("Practice her mistakes")
   expect tab.texts(css(".stop")) == [
     "Puddle 5 cm deep", "Branch 180 cm up", "Puddle 11 cm deep", "Curb 40 cm down",

@@ -1,21 +1,13 @@
-import test_tabs { BrowserTab, css, open_blank_tab, open_tab, wait }
+import test_tabs { BrowserTab, css, wait }
 import ./playing {
-  another_tab, rename_in, save_of, saved_dog, saved_lessons, start_over_in, unsaved,
-  walk_graduation,
+  another_tab, open_on, open_with, rename_in, saved_dog, saved_lessons, start_graduation,
+  start_over_in, unsaved, walk_graduation,
 }
 import ./rules/schooling { fully_schooled, lake, schooled_in }
 
 with test_tabs
 
 const notice = "Your saved dog couldn't be read, so this is a new puppy."
-
-fn open_on(save: Str?) -> BrowserTab {
-  tab = open_blank_tab()
-  tab.store(:local, "dog", save)
-  tab.visit("/")
-  tab.set_frame_rate(2)
-  tab
-}
 
 fn correct_her_once(tab: BrowserTab) {
   tab.click("Start the walk")
@@ -38,11 +30,10 @@ test "every screen says that a save couldn't be read, until the new puppy is sav
 }
 
 test "her form saves the new puppy once it changes her, which ends the notice in every tab" {
-  (tab, other) = (open_on("woof"), open_tab("/"))
-  for step in ["Your dog, Juniper", "Save", "Your dog, Juniper"] { tab.click(step) }
+  (tab, other) = (open_on("woof"), another_tab())
+  for step in ["Your dog, Juniper", "Save"] { tab.click(step) }
   expect other.is_visible(notice) and saved_dog(tab) == "woof"
-  tab.type("Name", "Nope")
-  tab.click("Save")
+  rename_in(tab, "Nope")
   expect not tab.is_visible(notice) and not other.is_visible(notice)
   expect tab.stored(:local, "dog.unread") == "woof"
 }
@@ -114,8 +105,8 @@ test "a second lesson that can't be saved brings back a warning that was dismiss
 }
 
 test "a puppy who comes of cleared storage doesn't get the diploma of the dog who was walking" {
-  tab = open_on(save_of(fully_schooled()))
-  for step in ["Graduation", "Hand over the harness"] { tab.click(step) }
+  tab = open_with(fully_schooled())
+  start_graduation(tab)
   correct_her_once(open_on(none))
   tab.click("Skip to the report")
   tab.reload()
@@ -126,7 +117,7 @@ test "a puppy who comes of cleared storage doesn't get the diploma of the dog wh
 
 // Without the lake, she has just the lesson that a new puppy has.
 fn without_the_lake() -> BrowserTab {
-  tab = open_on(save_of(schooled_in([lake(80)])))
+  tab = open_with(schooled_in([lake(80)]))
   for step in ["Her mind", "Forget Open water, 80 cm deep"] { tab.click(step) }
   expect tab.is_visible("Undo")
   tab

@@ -1,5 +1,7 @@
-import test_tabs { BrowserTab, css, open_tab }
-import ./playing { open_with, saved_dog, saved_lessons }
+import test_tabs { css }
+import ./playing {
+  another_tab, open_with, rename_in, saved_dog, saved_lessons, start_over_in, walk_graduation,
+}
 import ./rules/memory { puppy_school }
 import ./rules/schooling { lake, schooled_in }
 
@@ -25,16 +27,13 @@ test "saving just a name, just a coat or no change at all leaves her lessons alo
   known = schooled_in([lake(80)])
   tab = open_with(known)
   for (name, coat) in [("Juniper", "Black"), ("Nope", "Black"), ("Nope", "Black")] {
-    tab.click(css(".name-tag"))
-    tab.type("Name", name)
-    tab.type("Coat", coat)
-    tab.click("Save")
+    rename_in(tab, name, coat: coat)
     expect saved_lessons(tab) == known.lessons
   }
 }
 
 test "changing her coat doesn't undo a name that another tab has just given her" {
-  (tab, other) = (open_with(schooled_in([])), open_tab("/"))
+  (tab, other) = (open_with(schooled_in([])), another_tab())
   for either in [tab, other] { either.click("Your dog, Juniper") }
   other.type("Name", "Nope")
   other.click("Save")
@@ -43,24 +42,15 @@ test "changing her coat doesn't undo a name that another tab has just given her"
   expect tab.texts(css(".name-tag")) == ["Nope 1 lesson"]
 }
 
-fn fill_in(tab: BrowserTab, name: Str?, coat: Str?) {
-  if name is some(typed) { tab.type("Name", typed) }
-  if coat is some(chosen) { tab.type("Coat", chosen) }
-}
-
 test "her form saves what was changed in it, and keeps all else that another tab has saved" {
   set_time_limit(120s)
   (name, coat) = (each(none, some("Bo")), each(none, some("Black")))
-  (tab, other) = (open_with(schooled_in([lake(80)])), open_tab("/"))
-  other.set_frame_rate(2)
+  (tab, other) = (open_with(schooled_in([lake(80)])), another_tab())
   tab.click("Your dog, Juniper")
-  fill_in(tab, name, coat)
-  for step in ["Her mind", "Forget Open water, 80 cm deep", "Your dog, Juniper"] {
-    other.click(step)
-  }
-
-  fill_in(other, "Nope", "Chocolate")
-  other.click("Save")
+  if name is some(typed) { tab.type("Name", typed) }
+  if coat is some(chosen) { tab.type("Coat", chosen) }
+  for step in ["Her mind", "Forget Open water, 80 cm deep"] { other.click(step) }
+  rename_in(other, "Nope", coat: "Chocolate")
   tab.click("Save")
 
   other.click(css(".name-tag"))
@@ -72,10 +62,10 @@ test "her form saves what was changed in it, and keeps all else that another tab
 test "starting over asks first, and then takes the old report with it" {
   tab = open_with(schooled_in([lake(80)]))
   before = saved_dog(tab)
-  for step in ["Graduation", "Hand over the harness", "Skip to the report"] { tab.click(step) }
+  walk_graduation(tab)
   for step in ["Your dog, Juniper", "Start over", "Keep them"] { tab.click(step) }
   expect saved_dog(tab) == before and tab.is_visible("Graduation report")
-  for step in ["Your dog, Juniper", "Start over", "Erase them"] { tab.click(step) }
+  start_over_in(tab)
   expect tab.texts(css(".name-tag")) == ["Juniper 1 lesson"]
     and not tab.is_visible("Graduation report")
 }
@@ -83,10 +73,8 @@ test "starting over asks first, and then takes the old report with it" {
 test "starting over says all that it takes, and takes none of it without a yes" {
   tab = open_with(schooled_in([lake(80)]))
   before = saved_dog(tab)
-  for step in ["Remove", "Graduation", "Hand over the harness", "Skip to the report"] {
-    tab.click(step)
-  }
-
+  tab.click("Remove")
+  walk_graduation(tab)
   calls = tab.texts(css(".call"))
   for step in ["Your dog, Juniper", "Start over"] { tab.click(step) }
   expect tab.is_visible(
@@ -97,22 +85,16 @@ test "starting over says all that it takes, and takes none of it without a yes" 
   expect saved_dog(tab) == before and tab.texts(css(".call")) == calls
   tab.click("Practice")
   expect tab.texts(css(".stop strong")) == ["Puddle", "Curb", "Branch"]
-  for step in ["Start the walk", "Your dog, Juniper", "Start over", "Erase them"] {
-    tab.click(step)
-  }
-
+  tab.click("Start the walk")
+  start_over_in(tab)
   expect tab.texts(css(".stop strong")) == ["Open water", "Puddle", "Curb", "Branch"]
 }
 
 test "starting over leaves her the first lesson, her name and her coat" {
   tab = open_with(schooled_in([lake(80)]))
-  for step in ["Her mind", "Forget Clear path, dry and level", "Your dog, Juniper"] {
-    tab.click(step)
-  }
-
-  tab.type("Name", "Nope")
-  tab.type("Coat", "Black")
-  for step in ["Save", "Your dog, Nope", "Start over", "Erase them"] { tab.click(step) }
+  for step in ["Her mind", "Forget Clear path, dry and level"] { tab.click(step) }
+  rename_in(tab, "Nope", coat: "Black")
+  start_over_in(tab)
   expect saved_lessons(tab) == [puppy_school]
   tab.click("Your dog, Nope")
   expect tab.value("Coat") == "black"

@@ -1,5 +1,5 @@
-import test_tabs { BrowserTab, css, open_tab, wait }
-import ./playing { open_with, save_of, saved_lessons }
+import test_tabs { BrowserTab, css, wait }
+import ./playing { another_tab, open_with, rename_in, save_of, saved_lessons, start_over_in }
 import ./rules/memory { Memory, puppy_school }
 import ./rules/quirks { practice_scenes }
 import ./rules/schooling { curb, lake, puddle, school, schooled_in }
@@ -46,7 +46,7 @@ test "each row's button erases that lesson from her save, and no other" {
 }
 
 test "two tabs that are both on a walk teach the same dog, and lose nothing" {
-  (first, second) = (open_with(schooled_in([])), open_tab("/"))
+  (first, second) = (open_with(schooled_in([])), another_tab())
   second.click("Remove")
   for tab in [first, second] { tab.click("Start the walk") }
   wait(2s)
@@ -120,14 +120,12 @@ test "only the latest Forget is undone, once, and its offer outlasts looking and
     "Open water, 40 cm deep. Wise refusal",
     "Curb, 30 cm down. Missed hazard",
     "Graduation",
-    "Your dog, Juniper",
   ] {
     tab.click(step)
   }
 
-  tab.type("Name", "Nope")
-  tab.type("Coat", "Black")
-  for step in ["Save", "Her mind"] { tab.click(step) }
+  rename_in(tab, "Nope", coat: "Black")
+  tab.click("Her mind")
   tab.hover("Undo")
   tab.focus("Undo")
   tab.right_click("Undo")
@@ -142,8 +140,7 @@ test "only the latest Forget is undone, once, and its offer outlasts looking and
 
 test "a lesson ends the offer, whichever tab teaches it" {
   tab = without_the_puddle()
-  teacher = if each(true, false) { tab } else { open_tab("/") }
-  teacher.set_frame_rate(2)
+  teacher = if each(true, false) { tab } else { another_tab() }
   for step in ["Practice", "Remove", "Start the walk"] { teacher.click(step) }
   wait(2s)
   teacher.click("Praise")
@@ -166,21 +163,19 @@ test "starting over ends the offer, even if it has nothing more to erase" {
   for step in ["Her mind", "Forget Open water, 80 cm deep"] { tab.click(step) }
   for step in ["Your dog, Juniper", "Start over", "Keep them"] { tab.click(step) }
   expect tab.is_visible("Undo")
-  for step in ["Your dog, Juniper", "Start over", "Erase them"] { tab.click(step) }
+  start_over_in(tab)
   expect not tab.is_visible("Undo") and saved_lessons(tab) == [puppy_school]
 }
 
 test "the offer outlasts another tab's renaming her, and Undo keeps that name" {
-  (tab, other) = (without_the_puddle(), open_tab("/"))
-  other.click("Your dog, Juniper")
-  other.type("Name", "Nope")
-  other.click("Save")
+  (tab, other) = (without_the_puddle(), another_tab())
+  rename_in(other, "Nope")
   tab.click("Undo")
   expect other.texts(css(".name-tag")) == ["Nope 4 lessons"]
 }
 
 test "an offer that another tab has ended stays ended, though that tab undoes its change" {
-  (tab, other) = (without_the_puddle(), open_tab("/"))
+  (tab, other) = (without_the_puddle(), another_tab())
   tab.click("Practice")
   for step in ["Her mind", "Forget Curb, 10 cm down", "Undo"] { other.click(step) }
   tab.click("Her mind")

@@ -20,19 +20,17 @@ pub fn save_of(lessons: Memory, career: Career? = none) -> Text {
   "\{\"memory\":{json.encode(lessons)}{rest}}"
 }
 
-// Opens the page on a dog who already has these lessons. Few frames make for quick waits.
-pub fn open_with(lessons: Memory, career: Career? = none) -> BrowserTab {
+// Opens the page with this text as her save. Few frames make for quick waits.
+pub fn open_on(save: Str?) -> BrowserTab {
   tab = open_blank_tab()
-  tab.store(:local, "dog", save_of(lessons, career))
+  tab.store(:local, "dog", save)
   tab.visit("/")
   tab.set_frame_rate(2)
   tab
 }
 
-pub fn walk_graduation(tab: BrowserTab) {
-  tab.click("Graduation")
-  tab.click(if tab.is_visible("Walk it again") { "Walk it again" } else { "Hand over the harness" })
-  tab.click("Skip to the report")
+pub fn open_with(lessons: Memory, career: Career? = none) -> BrowserTab {
+  open_on(save_of(lessons, career))
 }
 
 pub fn open_at_work(lessons: Memory, career: Career) -> BrowserTab {
@@ -45,11 +43,27 @@ pub fn after_good_days(days: Int) -> BrowserTab {
   open_at_work(fully_schooled(), career_of(fully_schooled(), days))
 }
 
+// It shares the storage of the tabs that are open, and starts at Practice.
 pub fn another_tab() -> BrowserTab {
   tab = open_tab("/")
   tab.set_frame_rate(2)
+  tab
+}
+
+pub fn another_tab_at_work() -> BrowserTab {
+  tab = another_tab()
   tab.click("At work")
   tab
+}
+
+pub fn start_graduation(tab: BrowserTab) {
+  tab.click("Graduation")
+  tab.click(if tab.is_visible("Walk it again") { "Walk it again" } else { "Hand over the harness" })
+}
+
+pub fn walk_graduation(tab: BrowserTab) {
+  start_graduation(tab)
+  tab.click("Skip to the report")
 }
 
 pub fn work_day(tab: BrowserTab, day: Int) {
@@ -61,9 +75,10 @@ pub fn start_over_in(tab: BrowserTab) {
   for step in [css(".name-tag"), "Start over", "Erase them"] { tab.click(step) }
 }
 
-pub fn rename_in(tab: BrowserTab, name: Str) {
+pub fn rename_in(tab: BrowserTab, name: Str, coat: Str? = none) {
   tab.click(css(".name-tag"))
   tab.type("Name", name)
+  if coat is some(chosen) { tab.type("Coat", chosen) }
   tab.click("Save")
 }
 

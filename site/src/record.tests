@@ -1,7 +1,7 @@
 import test_tabs { BrowserTab, css, wait }
 import ./playing {
-  another_tab, expect_reasons, open_at_work, save_of, saved_dog, saved_lessons, start_over_in,
-  walk_graduation, work_day,
+  another_tab_at_work, expect_reasons, open_at_work, save_of, saved_dog, saved_lessons,
+  start_over_in, walk_graduation, work_day,
 }
 import ./rules/decision { decide }
 import ./rules/memory { Memory }
@@ -81,7 +81,8 @@ test "a reopened day shows its own stops, and the shares of lessons that she no 
 
 test "a day is in the record as she sets off, though her own tab hides it until she's home" {
   set_time_limit(120s)
-  (tab, other) = (open_at_work(schooled_in([lake(80)]), career_of(Memory(), 1)), another_tab())
+  tab = open_at_work(schooled_in([lake(80)]), career_of(Memory(), 1))
+  other = another_tab_at_work()
   before = tab.texts(css(".record"))
   after: List<Text> = ["Day 2 Wen 5 2 1 Reopen", "Day 1 Amara 4 4 0 Reopen"]
   tab.click("Set off on day 2")
@@ -96,7 +97,7 @@ test "a day is in the record as she sets off, though her own tab hides it until 
 
 test "a reload doesn't dodge a day, and Undo outlasts one without changing it" {
   lessons = schooled_in([lake(80)])
-  (tab, other) = (open_at_work(lessons, career_of(lessons, 0)), another_tab())
+  (tab, other) = (open_at_work(lessons, career_of(lessons, 0)), another_tab_at_work())
   tab.click("Set off on day 1")
   expect other.is_visible("Set off on day 2")
   other.close()
@@ -129,7 +130,7 @@ test "after day 100, day 81 reopens and day 80 has only its counts" {
 }
 
 test "starting over erases the record in every tab, even one where she's out walking" {
-  (tab, other) = (open_at_work(Memory(), career_of(Memory(), 2)), another_tab())
+  (tab, other) = (open_at_work(Memory(), career_of(Memory(), 2)), another_tab_at_work())
   tab.click("Set off on day 3")
   start_over_in(other)
   for either in [tab, other] { expect either.count(css(".record, .diploma")) == 0 }

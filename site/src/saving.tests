@@ -4,8 +4,8 @@ import json { Json }
 import random
 import test_tabs { BrowserTab, css, wait }
 import ./playing {
-  another_tab, kept_home, nearly_ready, open_with, rename_in, save_of, start_over_in, unsaved,
-  walk_graduation,
+  another_tab_at_work, kept_home, nearly_ready, open_with, rename_in, save_of, start_over_in,
+  unsaved, walk_graduation,
 }
 import ./rules/career { Career }
 import ./rules/decision { decide }
@@ -96,7 +96,8 @@ test "every change is saved on top of the last save, or else brings a warning" {
   ready = schooled_in(nearly_ready)
   outside_saves: List<Text?> = [save_of(ready), save_of(ready, career_of(ready, 1)), none, "woof"]
   first = open_with(ready)
-  var players = [first, another_tab()].map(tab => Player { tab, dog: Dog { memory: ready } })
+  tabs = [first, another_tab_at_work()]
+  var players = tabs.map(tab => Player { tab, dog: Dog { memory: ready } })
   for turn in 0..40 {
     last_save = first.stored(:local, "dog")
     if dice.below(3) == 0 {

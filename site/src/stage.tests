@@ -6,12 +6,12 @@ import ./playing {
 }
 import ./rules/career { Career }
 import ./rules/decision { Decision, decide }
-import ./rules/memory { Memory, puppy_school }
+import ./rules/memory { Memory }
 import ./rules/quirks { practice_scenes }
 import ./rules/report { report_on }
-import ./rules/workday { route_on }
 import ./rules/scene { Partner, Scene }
-import ./rules/schooling { branch, career_of, curb, fully_schooled, lake, schooled_in }
+import ./rules/schooling { branch, career_of, curb, fully_schooled, lake, schooled_in, wary }
+import ./rules/workday { route_on }
 
 with test_tabs
 
@@ -158,7 +158,7 @@ test "only a graduate wears the cap" {
   (education, has_passed) =
     each((List<Scene>(), false), (too_wary, false), (nearly_ready, true), (practice_scenes(), true))
   tab = open_with(schooled_in(education))
-  for step in ["Graduation", "Hand over the harness", "Skip to the report"] { tab.click(step) }
+  walk_graduation(tab)
   expect (color_at(tab, -112.0, 101.0) == mortarboard) == has_passed
 }
 
@@ -218,7 +218,7 @@ test "a finished walk ends under the banner" {
   tab.click("Say nothing")
   wait(4s)
   expect tab.is_visible("How the walk went") and color_at(tab, -150.0, 268.0) == banner
-  for step in ["Graduation", "Hand over the harness", "Skip to the report"] { tab.click(step) }
+  walk_graduation(tab)
   expect color_at(tab, -150.0, 268.0) == banner
 }
 
@@ -432,9 +432,7 @@ test "a reopened stop has the trainer if its walk did, and he still follows her 
 
 test "a needless refusal doesn't bring him back" {
   set_time_limit(120s)
-  var wary = schooled_in([lake(80)])
-  _ = wary.forget(puppy_school)
-  tab = open_at_work(wary, career_of(fully_schooled(), 4))
+  tab = open_at_work(wary(), career_of(fully_schooled(), 4))
   tab.click("Set off on day 5")
   for _ in 0..8 {
     wait(5s)

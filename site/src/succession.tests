@@ -3,8 +3,8 @@
 import json { Json }
 import test_tabs { BrowserTab, css }
 import ./playing {
-  another_tab, kept_home, nearly_ready, open_at_work, open_with, rename_in, save_of, saved_dog,
-  start_over_in, walk_graduation, work_day,
+  another_tab, another_tab_at_work, kept_home, nearly_ready, open_at_work, open_with, rename_in,
+  save_of, saved_dog, start_over_in, walk_graduation, work_day,
 }
 import ./rules/career { Career }
 import ./rules/memory { Memory }
@@ -51,7 +51,7 @@ test "a new puppy gets no diploma, lesson or record from an earlier dog" {
 
   // She's out on Graduation in one tab and at work in another, and a third offers an Undo.
   reteach(home, schooled_in(nearly_ready))
-  (examined, working) = (another_tab(), another_tab())
+  (examined, working) = (another_tab(), another_tab_at_work())
   walk_graduation(examined)
   examined.click("Walk it again")
   working.click("Set off on day 1")

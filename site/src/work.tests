@@ -1,15 +1,15 @@
 import test_tabs { BrowserTab, css, open_tab, wait }
 import ./playing {
-  after_good_days, another_tab, walk_tally, expect_reasons, expect_tally, nearly_ready,
-  open_at_work, open_with, save_of, saved_lessons, work_day, saved_dog, start_over_in,
-  walk_graduation, kept_home,
+  after_good_days, another_tab, another_tab_at_work, expect_reasons, expect_tally, kept_home,
+  nearly_ready, open_at_work, open_with, rename_in, save_of, saved_dog, saved_lessons,
+  start_graduation, start_over_in, walk_graduation, walk_tally, work_day,
 }
 import ./rules/career { Career }
 import ./rules/decision { decide }
-import ./rules/memory { Memory, puppy_school }
+import ./rules/memory { Memory }
 import ./rules/quirks { practice_scenes }
 import ./rules/report { outcome_of }
-import ./rules/schooling { branch, career_of, curb, fully_schooled, lake, schooled_in }
+import ./rules/schooling { branch, career_of, curb, fully_schooled, lake, schooled_in, wary }
 import ./words
 
 with test_tabs
@@ -32,12 +32,12 @@ test "without a diploma she must graduate first, however much she knows" {
 test "the diploma comes at the end of Graduation, and outlasts a reload" {
   set_time_limit(120s)
   tab = open_with(schooled_in(practice_scenes()))
-  for step in ["Graduation", "Hand over the harness"] { tab.click(step) }
+  start_graduation(tab)
   expect tab.is_disabled("At work")
   tab.reload()
   tab.set_frame_rate(1)
   expect diploma_in(tab) is none
-  for step in ["Graduation", "Hand over the harness"] { tab.click(step) }
+  start_graduation(tab)
   if each(true, false) { tab.click("Skip to the report") } else { wait(100s) }
   tab.reload()
   expect diploma_in(tab) == "Diploma with honors" and tab.is_enabled("Set off on day 1")
@@ -76,7 +76,7 @@ test "starting over takes the diploma, once the player has said yes" {
 test "a new puppy gets no diploma from a walk in another tab, even one that hasn't heard of her" {
   set_time_limit(120s)
   tab = open_with(schooled_in(practice_scenes()))
-  for step in ["Graduation", "Hand over the harness"] { tab.click(step) }
+  start_graduation(tab)
   match each("started over", "started over unheard", "cleared") {
     "started over" => start_over_in(another_tab())
     "cleared" => tab.store(:local, "dog", none, is_heard: false)
@@ -154,7 +154,7 @@ test "a pause holds the day, and the other screens are closed until it ends" {
 }
 
 test "two tabs walk different days at once, each by the lessons that she set off with" {
-  (first, second) = (on_her_first_day(schooled_in([lake(80)])), another_tab())
+  (first, second) = (on_her_first_day(schooled_in([lake(80)])), another_tab_at_work())
   expect second.is_visible("Set off on day 1")
   first.click("Set off on day 1")
   for step in ["Her mind", "Forget Open water, 80 cm deep", "At work", "Set off on day 2"] {
@@ -204,7 +204,7 @@ test "she doesn't set off on a day that can't be saved" {
   tab.set_storage_full(false)
   work_day(tab, 1)
   expect tab.is_visible("Day 1 with Amara") and not tab.is_visible(kept_home)
-  expect another_tab().is_visible("Set off on day 2")
+  expect another_tab_at_work().is_visible("Set off on day 2")
 }
 
 // She was kept home from day 1, and there's room again.
@@ -219,7 +219,7 @@ fn after_being_kept_home() -> BrowserTab {
 
 test "the warning about a day goes when another tab begins that day" {
   tab = after_being_kept_home()
-  another_tab().click("Set off on day 1")
+  another_tab_at_work().click("Set off on day 1")
   expect not tab.has_text(css("body"), "couldn't be saved")
   work_day(tab, 2)
   expect tab.is_visible("Day 2 with Wen") and tab.count(css(".call")) == 8
@@ -233,9 +233,7 @@ test "a day that can't be saved costs her no lesson, then or at her next save" {
   tab.click("Set off on day 1")
   expect tab.is_visible(kept_home) and tab.texts(css(".name-tag")) == ["Juniper 2 lessons"]
   tab.set_storage_full(false)
-  tab.click("Your dog, Juniper")
-  tab.type("Name", "Bo")
-  tab.click("Save")
+  rename_in(tab, "Bo")
   tab.reload()
   tab.click("At work")
   expect tab.texts(css(".name-tag")) == ["Bo 2 lessons"] and saved_lessons(tab) == lessons.lessons
@@ -280,9 +278,7 @@ test "no heading says solo until the day after she earns the harness" {
 }
 
 test "a bad day doesn't end her going solo" {
-  var wary = schooled_in([lake(80)])
-  _ = wary.forget(puppy_school)
-  tab = open_at_work(wary, career_of(fully_schooled(), 4))
+  tab = open_at_work(wary(), career_of(fully_schooled(), 4))
   work_day(tab, 5)
   expect tab.is_visible("Day 5 with Wen, solo") and walk_tally(tab) == ["4", "0", "4"]
   expect tab.is_visible("Present run: 0 good days")

@@ -1,5 +1,5 @@
-import ./memory { Lesson, puppy_school }
-import ./schooling { career_of, fully_schooled, lake, schooled_in }
+import ./memory { Lesson }
+import ./schooling { career_of, fully_schooled, wary }
 
 fn diploma_after(grades: List<Grade>) -> Diploma? {
   var career = Career()
@@ -31,9 +31,8 @@ test "she can't work without a diploma" {
 }
 
 test "the three counts are totaled apart" {
-  var career = career_of(Memory(), 2), wary = schooled_in([lake(80)])
-  _ = wary.forget(puppy_school)
-  expect career.work(wary)
+  var career = career_of(Memory(), 2)
+  expect career.work(wary())
   expect career.totals() == Report { right_calls: 12, missed_hazards: 8, needless_refusals: 4 }
 }
 

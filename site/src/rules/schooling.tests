@@ -43,6 +43,9 @@ pub fn refuse_at(scene: Scene) -> Lesson { Lesson { scene, choice: :go, feedback
 
 pub fn fully_schooled() -> Memory { schooled_in(practice_scenes()) }
 
+// Her one lesson is to keep out of the lake, so she refuses everything.
+pub fn wary() -> Memory { knowing_only([refuse_at(lake(80))]) }
+
 // An honors graduate who has worked this many days with these lessons.
 pub fn career_of(memory: Memory, days: Int) -> Career {
   var career = Career()
