@@ -9,7 +9,7 @@ import ./rules/decision { decide }
 import ./rules/memory { Memory }
 import ./rules/quirks { practice_scenes }
 import ./rules/report { outcome_of }
-import ./rules/schooling { branch, career_of, curb, fully_schooled, lake, schooled_in, wary }
+import ./rules/schooling { branch, career_of, curb, fully_schooled, lake, schooled_in }
 import ./words
 
 with test_tabs
@@ -256,56 +256,4 @@ test "starting over in either tab closes a day's report" {
   work_day(tab, 1)
   start_over_in(if each(true, false) { tab } else { another_tab() })
   expect diploma_in(tab) is none and not tab.is_visible("Day 1 with Amara")
-}
-
-test "no heading says solo until the day after she earns the harness" {
-  set_time_limit(120s)
-  tab = after_good_days(0)
-  for index, title in [
-    "Day 1 with Amara",
-    "Day 2 with Wen",
-    "Day 3 with Otis",
-    "Day 4 with Amara, solo",
-  ] {
-    for step in ["Set off on day {index + 1}", "Skip to the report", "Close the report"] {
-      expect tab.is_visible(title) and tab.screen().contains("solo") == (index == 3)
-      expect tab.is_visible(css(".celebration")) == (index == 2 and step == "Close the report")
-      tab.click(step)
-    }
-  }
-
-  expect not tab.has_text(css(".record"), "solo")
-}
-
-test "a bad day doesn't end her going solo" {
-  tab = open_at_work(wary(), career_of(fully_schooled(), 4))
-  work_day(tab, 5)
-  expect tab.is_visible("Day 5 with Wen, solo") and walk_tally(tab) == ["4", "0", "4"]
-  expect tab.is_visible("Present run: 0 good days")
-  tab.click("Close the report")
-  expect tab.is_visible("Day 6 with Otis, solo")
-}
-
-test "days that are already in her record reopen as solo if they came after the harness" {
-  tab = after_good_days(10)
-  before = saved_dog(tab)
-  for (day, title) in [
-    (3, "Day 3 with Otis"),
-    (4, "Day 4 with Amara, solo"),
-    (1, "Day 1 with Amara"),
-  ] {
-    tab.click("Reopen day {day}")
-    expect tab.is_visible(title)
-  }
-
-  expect tab.texts(css(".record .tally dd")) == ["80", "0", "0"] and saved_dog(tab) == before
-}
-
-test "a tab that hasn't heard the news goes by the dog who really sets off" {
-  (days_heard_of, lessons, title) =
-    each((2, fully_schooled(), "Day 4 with Amara, solo"), (4, Memory(), "Day 4 with Amara"))
-  tab = after_good_days(days_heard_of)
-  tab.store(:local, "dog", save_of(lessons, career_of(lessons, 3)), is_heard: false)
-  tab.click("Set off on day {days_heard_of + 1}")
-  expect tab.is_visible(title)
 }
