@@ -1,7 +1,5 @@
 import test_tabs { css }
-import ./playing {
-  another_tab, open_with, rename_in, saved_dog, saved_lessons, start_over_in, walk_graduation,
-}
+import ./playing { another_tab, open_with, rename_in, saved_lessons }
 import ./rules/memory { puppy_school }
 import ./rules/schooling { lake, schooled_in }
 
@@ -57,45 +55,4 @@ test "her form saves what was changed in it, and keeps all else that another tab
   expect other.value("Name") == (name else "Nope")
   expect other.value("Coat") == (coat else "Chocolate").lower_ascii()
   expect saved_lessons(other) == [puppy_school]
-}
-
-test "starting over asks first, and then takes the old report with it" {
-  tab = open_with(schooled_in([lake(80)]))
-  before = saved_dog(tab)
-  walk_graduation(tab)
-  for step in ["Your dog, Juniper", "Start over", "Keep them"] { tab.click(step) }
-  expect saved_dog(tab) == before and tab.is_visible("Graduation report")
-  start_over_in(tab)
-  expect tab.texts(css(".name-tag")) == ["Juniper 1 lesson"]
-    and not tab.is_visible("Graduation report")
-}
-
-test "starting over says all that it takes, and takes none of it without a yes" {
-  tab = open_with(schooled_in([lake(80)]))
-  before = saved_dog(tab)
-  tab.click("Remove")
-  walk_graduation(tab)
-  calls = tab.texts(css(".call"))
-  for step in ["Your dog, Juniper", "Start over"] { tab.click(step) }
-  expect tab.is_visible(
-    "She'll know only that forward means forward. Your layout, any walk and any report will go too. "
-      + "So will her diploma and her working days."
-  )
-  tab.click("Keep them")
-  expect saved_dog(tab) == before and tab.texts(css(".call")) == calls
-  tab.click("Practice")
-  expect tab.texts(css(".stop strong")) == ["Puddle", "Curb", "Branch"]
-  tab.click("Start the walk")
-  start_over_in(tab)
-  expect tab.texts(css(".stop strong")) == ["Open water", "Puddle", "Curb", "Branch"]
-}
-
-test "starting over leaves her the first lesson, her name and her coat" {
-  tab = open_with(schooled_in([lake(80)]))
-  for step in ["Her mind", "Forget Clear path, dry and level"] { tab.click(step) }
-  rename_in(tab, "Nope", coat: "Black")
-  start_over_in(tab)
-  expect saved_lessons(tab) == [puppy_school]
-  tab.click("Your dog, Nope")
-  expect tab.value("Coat") == "black"
 }

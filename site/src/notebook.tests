@@ -1,8 +1,8 @@
 import test_tabs { BrowserTab, css, wait }
-import ./playing { another_tab, open_with, rename_in, save_of, saved_lessons, start_over_in }
-import ./rules/memory { Memory, puppy_school }
+import ./playing { another_tab, open_with, rename_in, save_of, saved_lessons }
+import ./rules/memory { Memory }
 import ./rules/quirks { practice_scenes }
-import ./rules/schooling { curb, lake, puddle, school, schooled_in }
+import ./rules/schooling { curb, lake, puddle, schooled_in, well_started }
 
 with test_tabs
 
@@ -54,14 +54,6 @@ test "two tabs that are both on a walk teach the same dog, and lose nothing" {
   first.click("Her mind")
   expect first.texts(css(".notebook .scene"))
     == ["Puddle, 8 cm deep", "Open water, 80 cm deep", "Clear path, dry and level"]
-}
-
-// This is the dog of the first walk's first three stops, answered rightly.
-fn well_started() -> Memory {
-  var memory = schooled_in([lake(80)])
-  memory.teach(Lesson { scene: puddle(8), choice: :refuse, feedback: :correct })
-  school(edit memory, [curb(10)])
-  memory
 }
 
 fn without_the_puddle() -> BrowserTab {
@@ -155,16 +147,6 @@ test "a reload ends the offer" {
   tab.reload()
   tab.click("Her mind")
   expect tab.is_visible("Juniper has 3 lessons") and not tab.is_visible("Undo")
-}
-
-// With the lake forgotten, the second dog has just the lesson that starting over leaves her.
-test "starting over ends the offer, even if it has nothing more to erase" {
-  tab = open_with(each(well_started(), schooled_in([lake(80)])))
-  for step in ["Her mind", "Forget Open water, 80 cm deep"] { tab.click(step) }
-  for step in ["Your dog, Juniper", "Start over", "Keep them"] { tab.click(step) }
-  expect tab.is_visible("Undo")
-  start_over_in(tab)
-  expect not tab.is_visible("Undo") and saved_lessons(tab) == [puppy_school]
 }
 
 test "the offer outlasts another tab's renaming her, and Undo keeps that name" {

@@ -1,6 +1,6 @@
 // Steps that the page tests share.
 import json { Json }
-import test_tabs { BrowserTab, css, open_blank_tab, open_tab }
+import test_tabs { BrowserTab, css, open_blank_tab, open_tab, wait }
 import ./rules/career { Career }
 import ./rules/decision { Decision }
 import ./rules/memory { Lesson, Memory }
@@ -11,6 +11,8 @@ import ./words
 // With these lessons, her one mistake on graduation day is to refuse the bunting.
 pub const nearly_ready: List<Scene> = [lake(40), puddle(8), curb(10), curb(40), branch(170, :theo)]
 
+pub const not_yet = "Juniper must graduate first"
+pub const unreadable_notice = "Your saved dog couldn't be read, so this is a new puppy."
 pub const unsaved = "Your changes couldn't be saved on this device."
 pub const kept_home = "The day couldn't be saved, so she hasn't set off."
 
@@ -39,6 +41,10 @@ pub fn open_at_work(lessons: Memory, career: Career) -> BrowserTab {
   tab
 }
 
+pub fn on_her_first_day(lessons: Memory) -> BrowserTab {
+  open_at_work(lessons, career_of(lessons, 0))
+}
+
 pub fn after_good_days(days: Int) -> BrowserTab {
   open_at_work(fully_schooled(), career_of(fully_schooled(), days))
 }
@@ -54,6 +60,12 @@ pub fn another_tab_at_work() -> BrowserTab {
   tab = another_tab()
   tab.click("At work")
   tab
+}
+
+pub fn correct_her_once(tab: BrowserTab) {
+  tab.click("Start the walk")
+  wait(2s)
+  tab.click("Correct")
 }
 
 pub fn start_graduation(tab: BrowserTab) {
@@ -82,6 +94,20 @@ pub fn rename_in(tab: BrowserTab, name: Str, coat: Str? = none) {
   tab.click("Save")
 }
 
+// The first three replace her. A new name then saves the puppy, and leaves her with one lesson.
+pub type Event = start_over | clear | spoil | rename
+
+pub fn play(tab: BrowserTab, events: [Event]) {
+  for event in events {
+    match event {
+      :start_over => start_over_in(tab)
+      :clear => tab.store(:local, "dog", none)
+      :spoil => tab.store(:local, "dog", "woof")
+      :rename => rename_in(tab, "Bo")
+    }
+  }
+}
+
 pub fn saved_dog(tab: BrowserTab) -> Text {
   tab.stored(:local, "dog") else panic("no dog is saved")
 }
@@ -95,6 +121,23 @@ Save is Json
 pub fn saved_lessons(tab: BrowserTab) -> List<Lesson> {
   save = json.try_decode<Save>(saved_dog(tab)) else panic("the save can't be read")
   save.memory.lessons
+}
+
+data SavedCareer { career: Career = Career() }
+SavedCareer is Json
+
+// It's the same dog afterward, as if she had been taught these in another tab.
+pub fn reteach(tab: BrowserTab, lessons: Memory) {
+  save = json.try_decode<SavedCareer>(saved_dog(tab)) else panic("the save can't be read")
+  tab.store(:local, "dog", save_of(lessons, save.career))
+}
+
+// This goes to At work to look.
+pub fn diploma_in(tab: BrowserTab) -> Text? {
+  tab.click("At work")
+  titles = tab.texts(css(".diploma h2"))
+  expect tab.is_visible(not_yet) == titles.is_empty()
+  titles.first()
 }
 
 // The rules are proved, so a page test can ask them what the page ought to show.

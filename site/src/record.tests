@@ -1,7 +1,7 @@
 import test_tabs { BrowserTab, css, wait }
 import ./playing {
-  another_tab_at_work, expect_reasons, open_at_work, save_of, saved_dog, saved_lessons,
-  start_over_in, walk_graduation, work_day,
+  another_tab_at_work, expect_reasons, on_her_first_day, open_at_work, save_of, saved_dog,
+  saved_lessons, walk_graduation, work_day,
 }
 import ./rules/decision { decide }
 import ./rules/memory { Memory }
@@ -29,7 +29,7 @@ fn rehearsal_in(tab: BrowserTab, partner: Str, tag: Str) -> List<Text> {
 
 test "a graduate who forgets it all has a reckless day, and then a timid one, and both are kept" {
   set_time_limit(120s)
-  tab = open_at_work(Memory(), career_of(Memory(), 0))
+  tab = on_her_first_day(Memory())
   walk_graduation(tab)
   expect tab.texts(css(".tally dd")) == ["4", "6", "0"]
   tab.click("At work")
@@ -97,7 +97,7 @@ test "a day is in the record as she sets off, though her own tab hides it until 
 
 test "a reload doesn't dodge a day, and Undo outlasts one without changing it" {
   lessons = schooled_in([lake(80)])
-  (tab, other) = (open_at_work(lessons, career_of(lessons, 0)), another_tab_at_work())
+  (tab, other) = (on_her_first_day(lessons), another_tab_at_work())
   tab.click("Set off on day 1")
   expect other.is_visible("Set off on day 2")
   other.close()
@@ -127,14 +127,6 @@ test "after day 100, day 81 reopens and day 80 has only its counts" {
   tab.scroll_by(css(".record > :has(table)"), 0.0, 20000.0)
   wait(1s)
   expect rows(tab).has("Day 3 Otis 8 0 0") and rows(tab).last() == "Day 1 Amara 8 0 0"
-}
-
-test "starting over erases the record in every tab, even one where she's out walking" {
-  (tab, other) = (open_at_work(Memory(), career_of(Memory(), 2)), another_tab_at_work())
-  tab.click("Set off on day 3")
-  start_over_in(other)
-  for either in [tab, other] { expect either.count(css(".record, .diploma")) == 0 }
-  expect not saved_dog(tab).contains("right_calls")
 }
 
 test "the record shows her present run, and only the day that earns the harness celebrates it" {

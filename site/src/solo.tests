@@ -3,11 +3,7 @@ import test_tabs { BrowserTab, TestColor, css, wait }
 import ./looking {
   choose_stop, color_at, color_now, is_followed, is_met_at_the_finish, trainers_cap, trainers_vest,
 }
-import ./playing {
-  after_good_days, another_tab, open_at_work, save_of, saved_dog, start_over_in, walk_graduation,
-  walk_tally, work_day,
-}
-import ./rules/career { Career }
+import ./playing { after_good_days, open_at_work, save_of, saved_dog, walk_tally, work_day }
 import ./rules/memory { Memory }
 import ./rules/schooling { career_of, fully_schooled, wary }
 import ./rules/workday { route_on }
@@ -176,27 +172,4 @@ test "on a solo day he still blocks each hazard that she misses, on the walk and
     choose_stop(tab, position)
     expect is_blocked(tab) == stop.is_hazard() and not is_followed(tab)
   }
-}
-
-test "a walk stays solo when another tab starts over, and the new puppy is followed" {
-  set_time_limit(120s)
-  (tab, other) = (after_good_days(10), another_tab())
-  tab.click("Set off on day 11")
-  start_over_in(other)
-  other.close()
-  for _ in 0..8 {
-    wait(5s)
-    expect tab.is_visible("Day 11 with Wen, solo") and not is_followed(tab)
-    wait(4500ms)
-  }
-
-  wait(1s)
-  expect tab.is_visible("Day 11 with Wen, solo") and is_met_at_the_finish(tab)
-
-  // She's taught at once, and earns her own diploma.
-  tab.store(:local, "dog", save_of(fully_schooled(), Career.for_puppy(1)))
-  walk_graduation(tab)
-  for step in ["At work", "Set off on day 1"] { tab.click(step) }
-  wait(5s)
-  expect tab.is_visible("Day 1 with Amara") and is_followed(tab)
 }

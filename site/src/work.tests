@@ -1,10 +1,9 @@
-import test_tabs { BrowserTab, css, open_tab, wait }
+import test_tabs { css, open_tab, wait }
 import ./playing {
-  after_good_days, another_tab, another_tab_at_work, expect_reasons, expect_tally, kept_home,
-  nearly_ready, open_at_work, open_with, rename_in, save_of, saved_dog, saved_lessons,
-  start_graduation, start_over_in, walk_graduation, walk_tally, work_day,
+  after_good_days, another_tab, another_tab_at_work, diploma_in, expect_reasons, expect_tally,
+  nearly_ready, on_her_first_day, open_with, save_of, saved_dog, saved_lessons, start_graduation,
+  walk_graduation, walk_tally, work_day,
 }
-import ./rules/career { Career }
 import ./rules/decision { decide }
 import ./rules/memory { Memory }
 import ./rules/quirks { practice_scenes }
@@ -13,15 +12,6 @@ import ./rules/schooling { branch, career_of, curb, fully_schooled, lake, school
 import ./words
 
 with test_tabs
-
-const not_yet = "Juniper must graduate first"
-
-fn diploma_in(tab: BrowserTab) -> Text? {
-  tab.click("At work")
-  titles = tab.texts(css(".diploma h2"))
-  expect tab.is_visible(not_yet) == titles.is_empty()
-  titles.first()
-}
 
 test "without a diploma she must graduate first, however much she knows" {
   tab = if each(true, false) { open_tab("/") } else { open_with(schooled_in(practice_scenes())) }
@@ -63,39 +53,6 @@ test "a walk that she fails earns nothing" {
   walk_graduation(tab)
   expect tab.is_visible("Safe, but very late") and diploma_in(tab) is none
 }
-
-test "starting over takes the diploma, once the player has said yes" {
-  tab = open_with(schooled_in(nearly_ready))
-  walk_graduation(tab)
-  for step in ["Your dog, Juniper", "Start over", "Keep them"] { tab.click(step) }
-  expect diploma_in(tab) == "Diploma"
-  start_over_in(tab)
-  expect diploma_in(tab) is none
-}
-
-test "a new puppy gets no diploma from a walk in another tab, even one that hasn't heard of her" {
-  set_time_limit(120s)
-  tab = open_with(schooled_in(practice_scenes()))
-  start_graduation(tab)
-  match each("started over", "started over unheard", "cleared") {
-    "started over" => start_over_in(another_tab())
-    "cleared" => tab.store(:local, "dog", none, is_heard: false)
-    else => tab.store(:local, "dog", save_of(Memory(), Career.for_puppy(1)), is_heard: false)
-  }
-
-  tab.click("Skip to the report")
-  expect tab.is_visible("Juniper graduates with honors") and diploma_in(tab) is none
-  tab.reload()
-  expect diploma_in(tab) is none and tab.texts(css(".name-tag")) == ["Juniper 1 lesson"]
-}
-
-test "a later puppy can earn her own diploma" {
-  tab = open_with(schooled_in(nearly_ready), Career.for_puppy(1))
-  walk_graduation(tab)
-  expect diploma_in(tab) == "Diploma"
-}
-
-fn on_her_first_day(lessons: Memory) -> BrowserTab { open_at_work(lessons, career_of(lessons, 0)) }
 
 test "a day plays out by itself, with each stop's advice and reasons, and teaches her nothing" {
   set_time_limit(120s)
@@ -185,75 +142,4 @@ test "a tab that hasn't heard that its day was taken gets the next one" {
   work_day(tab, 1)
   expect tab.is_visible("Day 2 with Wen") and walk_tally(tab) == ["8", "0", "0"]
   expect tab.is_visible("A good day") and not tab.is_visible("Practice her mistakes")
-}
-
-test "a tab that hasn't heard of the new puppy can't send her to work" {
-  tab = on_her_first_day(fully_schooled())
-  puppy = save_of(Memory(), Career.for_puppy(1))
-  tab.store(:local, "dog", puppy, is_heard: false)
-  tab.click("Set off on day 1")
-  expect tab.is_visible(not_yet) and not tab.is_visible(kept_home) and saved_dog(tab) == puppy
-}
-
-test "she doesn't set off on a day that can't be saved" {
-  tab = on_her_first_day(Memory())
-  before = saved_dog(tab)
-  tab.set_storage_full(true)
-  for _ in 0..2 { tab.click("Set off on day 1") }
-  expect tab.is_visible(kept_home) and saved_dog(tab) == before
-  tab.set_storage_full(false)
-  work_day(tab, 1)
-  expect tab.is_visible("Day 1 with Amara") and not tab.is_visible(kept_home)
-  expect another_tab_at_work().is_visible("Set off on day 2")
-}
-
-// She was kept home from day 1, and there's room again.
-fn after_being_kept_home() -> BrowserTab {
-  tab = on_her_first_day(schooled_in(nearly_ready))
-  tab.set_storage_full(true)
-  tab.click("Set off on day 1")
-  expect tab.is_visible(kept_home) and tab.is_visible("Set off on day 1")
-  tab.set_storage_full(false)
-  tab
-}
-
-test "the warning about a day goes when another tab begins that day" {
-  tab = after_being_kept_home()
-  another_tab_at_work().click("Set off on day 1")
-  expect not tab.has_text(css("body"), "couldn't be saved")
-  work_day(tab, 2)
-  expect tab.is_visible("Day 2 with Wen") and tab.count(css(".call")) == 8
-}
-
-// Any harm would reach the storage only with her next save.
-test "a day that can't be saved costs her no lesson, then or at her next save" {
-  lessons = schooled_in([lake(80)])
-  tab = on_her_first_day(lessons)
-  tab.set_storage_full(true)
-  tab.click("Set off on day 1")
-  expect tab.is_visible(kept_home) and tab.texts(css(".name-tag")) == ["Juniper 2 lessons"]
-  tab.set_storage_full(false)
-  rename_in(tab, "Bo")
-  tab.reload()
-  tab.click("At work")
-  expect tab.texts(css(".name-tag")) == ["Bo 2 lessons"] and saved_lessons(tab) == lessons.lessons
-  expect tab.is_enabled("Set off on day 1")
-}
-
-test "a day goes on after another tab starts over, and leaves the new puppy nothing" {
-  tab = on_her_first_day(fully_schooled())
-  tab.click("Set off on day 1")
-  start_over_in(another_tab())
-  puppy = saved_dog(tab)
-  tab.click("Skip to the report")
-  expect walk_tally(tab) == ["8", "0", "0"] and tab.count(css(".panel .primary")) == 0
-  tab.click("Close the report")
-  expect diploma_in(tab) is none and saved_dog(tab) == puppy
-}
-
-test "starting over in either tab closes a day's report" {
-  tab = on_her_first_day(Memory())
-  work_day(tab, 1)
-  start_over_in(if each(true, false) { tab } else { another_tab() })
-  expect diploma_in(tab) is none and not tab.is_visible("Day 1 with Amara")
 }

@@ -43,6 +43,14 @@ pub fn refuse_at(scene: Scene) -> Lesson { Lesson { scene, choice: :go, feedback
 
 pub fn fully_schooled() -> Memory { schooled_in(practice_scenes()) }
 
+// This is the dog of the first walk's first three stops, answered rightly.
+pub fn well_started() -> Memory {
+  var memory = schooled_in([lake(80)])
+  memory.teach(Lesson { scene: puddle(8), choice: :refuse, feedback: :correct })
+  school(edit memory, [curb(10)])
+  memory
+}
+
 // Her one lesson is to keep out of the lake, so she refuses everything.
 pub fn wary() -> Memory { knowing_only([refuse_at(lake(80))]) }
 
