@@ -2,12 +2,12 @@
 // from the random one in saving.tests.
 import test_tabs { BrowserTab, css, wait }
 import ./playing {
-  Event, another_tab, another_tab_at_work, correct_her_once, kept_home, nearly_ready,
-  on_her_first_day, open_on, play, rename_in, reteach, saved_dog, saved_lessons, start_over_in,
-  unreadable_notice, unsaved, walk_graduation, work_day,
+  Event, another_tab, another_tab_at_work, correct_her_once, diploma_in, kept_home, nearly_ready,
+  on_her_first_day, open_on, open_with, play, rename_in, reteach, saved_dog, saved_lessons,
+  start_over_in, unreadable_notice, unsaved, walk_graduation, work_day,
 }
 import ./rules/memory { Memory }
-import ./rules/schooling { lake, schooled_in }
+import ./rules/schooling { fully_schooled, lake, schooled_in }
 
 with test_tabs
 
@@ -80,6 +80,20 @@ test "she doesn't set off on a day that can't be saved" {
   work_day(tab, 1)
   expect tab.is_visible("Day 1 with Amara") and not tab.is_visible(kept_home)
   expect another_tab_at_work().is_visible("Set off on day 2")
+}
+
+test "a diploma that there was no room for is saved along with her first day" {
+  tab = open_with(fully_schooled())
+  tab.set_storage_full(true)
+  walk_graduation(tab)
+  expect tab.is_visible(unsaved) and diploma_in(tab) == "Diploma with honors"
+  tab.click("Set off on day 1")
+  expect tab.is_visible(kept_home) and tab.is_visible(unsaved) and not tab.is_visible("Pause")
+  tab.set_storage_full(false)
+  tab.click("Set off on day 1")
+  expect not tab.is_visible(kept_home) and not tab.is_visible(unsaved) and tab.is_visible("Pause")
+  tab.reload()
+  expect diploma_in(tab) == "Diploma with honors" and tab.is_visible("Set off on day 2")
 }
 
 // She was kept home from day 1, and there's room again.

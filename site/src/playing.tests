@@ -5,7 +5,7 @@ import ./rules/career { Career }
 import ./rules/decision { Decision }
 import ./rules/memory { Lesson, Memory }
 import ./rules/scene { Scene }
-import ./rules/schooling { branch, career_of, curb, fully_schooled, lake, puddle }
+import ./rules/schooling { branch, career_of, curb, fully_schooled, lake, puddle, schooled_in }
 import ./words
 
 // With these lessons, her one mistake on graduation day is to refuse the bunting.
@@ -81,6 +81,16 @@ pub fn walk_graduation(tab: BrowserTab) {
 pub fn work_day(tab: BrowserTab, day: Int) {
   tab.click("Set off on day {day}")
   tab.click("Skip to the report")
+}
+
+// Her only lessons are the clear path and the lake, and each report has a stop chosen.
+pub fn with_both_reports_open() -> BrowserTab {
+  tab = on_her_first_day(schooled_in([lake(80)]))
+  walk_graduation(tab)
+  for step in ["Stop 3: Puddle. Needless refusal", "At work"] { tab.click(step) }
+  work_day(tab, 1)
+  tab.click("Stop 2: Curb. Missed hazard")
+  tab
 }
 
 pub fn start_over_in(tab: BrowserTab) {

@@ -6,7 +6,7 @@ import ./playing {
   Event, after_good_days, another_tab, another_tab_at_work, correct_her_once, diploma_in, kept_home,
   nearly_ready, not_yet, on_her_first_day, open_at_work, open_on, open_with, play, rename_in,
   reteach, save_of, saved_dog, saved_lessons, start_graduation, start_over_in, walk_graduation,
-  walk_tally, work_day,
+  walk_tally, with_both_reports_open, work_day,
 }
 import ./rules/career { Career }
 import ./rules/memory { Memory, puppy_school }
@@ -69,6 +69,14 @@ test "starting over in either tab closes a day's report" {
   work_day(tab, 1)
   start_over_in(if each(true, false) { tab } else { another_tab() })
   expect diploma_in(tab) is none and not tab.is_visible("Day 1 with Amara")
+}
+
+test "starting over in another tab closes a day's report, and leaves Graduation's open" {
+  tab = with_both_reports_open()
+  start_over_in(another_tab())
+  expect tab.count(css(".call")) == 0 and tab.is_visible(not_yet)
+  tab.click("Graduation")
+  expect tab.is_visible("Graduation report") and walk_tally(tab) == ["5", "3", "2"]
 }
 
 test "starting over erases the record in every tab, even one where she's out walking" {

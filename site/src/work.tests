@@ -8,7 +8,9 @@ import ./rules/decision { decide }
 import ./rules/memory { Memory }
 import ./rules/quirks { practice_scenes }
 import ./rules/report { outcome_of }
-import ./rules/schooling { branch, career_of, curb, fully_schooled, lake, schooled_in }
+import ./rules/schooling {
+  branch, career_of, curb, fully_schooled, lake, refuse_at, schooled_in, wary,
+}
 import ./words
 
 with test_tabs
@@ -78,6 +80,21 @@ test "a day plays out by itself, with each stop's advice and reasons, and teache
   // She refuses all three waters, of which one is a puddle, and nothing else.
   expect walk_tally(tab) == ["5", "2", "1"] and tab.is_visible("A close shave")
   expect saved_dog(tab) == saved and saved_lessons(tab) == lessons.lessons
+}
+
+test "each grade of day has its own verdict" {
+  var fussy = fully_schooled()
+  fussy.teach(refuse_at(curb(20)))
+  (lessons, tally, title, remark) = each(
+    (fully_schooled(), "8, 0, 0", "A good day", "She got Amara home without a single mistake."),
+    (fussy, "7, 0, 1", "A good day", "She kept Amara safe, with just one detour."),
+    (wary(), "4, 0, 4", "Safe, but very late", "Amara needs a dog who sometimes says yes."),
+    (Memory(), "4, 4, 0", "A close shave", "Amara is fine, but only thanks to the trainer."),
+  )
+  tab = on_her_first_day(lessons)
+  work_day(tab, 1)
+  expect walk_tally(tab).join(", ") == tally
+  expect tab.texts(css(".verdict:not(.diploma) > *")) == [title, remark]
 }
 
 test "a hazard that her handler would just get under says how little room there is" {
