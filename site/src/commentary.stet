@@ -1,4 +1,4 @@
-// Says what's happening on a walk, for both practice and graduation day.
+// Says what's happening on a walk, whether at practice, at Graduation or at work.
 import ./kennel
 import ./rules/decision { Decision }
 import ./rules/report { Outcome, outcome_of }

@@ -1,17 +1,16 @@
 // Graduation day. The player only watches, and nothing here teaches her.
 import icons { Icon }
 import ./art/staging { Shot, lone_shot }
-import ./commentary { Commentary, StopHeading }
 import ./kennel
-import ./reasons { Reasons }
-import ./report_card { ReportCard, Tally, shot_for }
+import ./report_card { ReportCard, shot_for }
 import ./rules/career { DogId }
 import ./rules/memory { Memory }
 import ./rules/plan { Plan }
-import ./rules/report { Grade, outcome_of, report_on }
-import ./rules/route { legs, rehearsal_of, route_scenes }
+import ./rules/rehearsal { rehearsal_of }
+import ./rules/report { Grade, report_on }
+import ./rules/route { legs, route_scenes }
 import ./rules/scene { Partner, Scene }
-import ./rules/walk { Phase, Walk }
+import ./rules/walk { Walk }
 import ./stage { Stage }
 import ./trainers_notes { TrainersNotes }
 import ./voice { Voice }

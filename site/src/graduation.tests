@@ -4,7 +4,7 @@ import ./playing {
   start_graduation, walk_graduation,
 }
 import ./rules/decision { decide }
-import ./rules/quirks { practice_scenes }
+import ./rules/plan { practice_scenes }
 import ./rules/schooling { branch, curb, lake, schooled_in }
 
 with test_tabs

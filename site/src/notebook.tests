@@ -1,7 +1,7 @@
 import test_tabs { BrowserTab, css, wait }
 import ./playing { another_tab, open_with, rename_in, save_of, saved_lessons }
 import ./rules/memory { Memory }
-import ./rules/quirks { practice_scenes }
+import ./rules/plan { practice_scenes }
 import ./rules/schooling { curb, lake, puddle, schooled_in, well_started }
 
 with test_tabs

@@ -2,7 +2,7 @@ import test_tabs { BrowserTab, css, wait }
 import ./playing { expect_reasons, expect_tally, open_with, saved_dog, saved_lessons }
 import ./rules/decision { Decision, decide }
 import ./rules/memory { Choice, Memory }
-import ./rules/quirks { practice_scenes }
+import ./rules/plan { practice_scenes }
 import ./rules/report { outcome_of }
 import ./rules/schooling { branch, curb, lake, puddle, schooled_in, with_ducks }
 

@@ -2,7 +2,7 @@
 import test_tabs { BrowserTab, TestColor, css, wait }
 import ./looking { color_at, color_now, mortarboard, trainers_cap, trainers_vest }
 import ./playing { nearly_ready, open_at_work, open_with, walk_graduation }
-import ./rules/quirks { practice_scenes }
+import ./rules/plan { practice_scenes }
 import ./rules/scene { Partner, Scene }
 import ./rules/schooling { career_of, curb, lake, schooled_in }
 

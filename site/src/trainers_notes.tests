@@ -3,7 +3,7 @@ import test_tabs { css, wait }
 import ./playing { open_at_work, open_with, save_of }
 import ./rules/decision { decide }
 import ./rules/memory { Lesson, Memory }
-import ./rules/quirks { practice_scenes }
+import ./rules/plan { practice_scenes }
 import ./rules/report { outcome_of }
 import ./rules/schooling {
   branch, career_of, curb, fully_schooled, go_at, lake, puddle, schooled_in,

@@ -1,4 +1,4 @@
-// NaviGator, the navigation app on Amara's phone.
+// NaviGator, the navigation app on her handler's phone, at Graduation and at work.
 import browser
 import icons { Icon }
 import ./speech { Speech }

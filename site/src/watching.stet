@@ -3,8 +3,8 @@ import ./art/staging
 import ./commentary { Commentary, StopHeading }
 import ./reasons { Reasons }
 import ./report_card { Tally }
+import ./rules/leg { Leg }
 import ./rules/report { outcome_of, report_on }
-import ./rules/route { Leg }
 import ./rules/walk { Phase, Walk }
 
 // These leave time to read the voice's advice, and then her answer.

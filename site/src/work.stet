@@ -7,8 +7,8 @@ import ./report_card { ReportCard, shot_for }
 import ./rules/advice { legs_on }
 import ./rules/career { Career, Diploma, DogId }
 import ./rules/plan { Plan }
+import ./rules/rehearsal { rehearsal_of }
 import ./rules/report { Grade, report_on }
-import ./rules/route { rehearsal_of }
 import ./rules/scene { Scene }
 import ./rules/walk { Walk }
 import ./rules/workday { DayNumber, handler_on, route_on }

@@ -6,7 +6,7 @@ import ./playing {
 }
 import ./rules/decision { decide }
 import ./rules/memory { Memory }
-import ./rules/quirks { practice_scenes }
+import ./rules/plan { practice_scenes }
 import ./rules/report { outcome_of }
 import ./rules/schooling {
   branch, career_of, curb, fully_schooled, lake, refuse_at, schooled_in, wary,

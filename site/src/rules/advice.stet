@@ -1,6 +1,6 @@
 // What the navigation voice says on a working day.
-import ./route { Leg }
-import ./scene { Kind, Measure, Scene }
+import ./leg { Leg }
+import ./scene { Kind, Scene }
 import ./workday { DayNumber }
 
 // The lines come round in turn, so that none is heard twice in a day, and a report that's reopened

@@ -1,10 +1,10 @@
-// The practice walk that the player is laying out.
+// What the school can set up, and the practice walk that the player lays out from that.
 import ./scene { Centimeters, Kind, Partner, Scene }
 
 pub const most_stops = 8
 pub const volunteers: List<Partner> = [:pip, :theo]
 
-// What the school can set up, and in which sizes.
+// Each prop comes in the sizes on its slider.
 pub table Prop | kind: Kind | least: Centimeters | most: Centimeters | step: Centimeters
     | usual: Centimeters {
   puddle | :puddle | 2   | 14  | 3  | 8
@@ -22,6 +22,23 @@ pub fn Prop.sizes(self) -> List<Centimeters> {
 
 pub fn Prop.comes_in(self, size: Centimeters) -> Bool {
   @least <= size <= @most and (size - @least) % @step == 0
+}
+
+// Every scene that the school can set up.
+pub fn practice_scenes() -> List<Scene> {
+  claim every scene in result { scene.partner is :pip | :theo }
+
+  var scenes = List<Scene>()
+  for prop in Prop.all {
+    for size in prop.sizes() {
+      for partner in volunteers {
+        plain = Scene { kind: prop.kind, size, partner }
+        scenes += [plain, Scene { ..plain, has_ducks: true }]
+      }
+    }
+  }
+
+  scenes
 }
 
 pub data Stop { key id: Int, prop: Prop, size: Centimeters, has_ducks: Bool }

@@ -1,7 +1,7 @@
 // The gaps in her education, found by asking what she'd do in every scene that the school has.
 import ./decision { decide }
 import ./memory { Memory }
-import ./plan { Prop, volunteers }
+import ./plan { practice_scenes }
 import ./report { outcome_of }
 import ./scene { Partner, Scene }
 
@@ -16,22 +16,6 @@ pub table Quirk     | symptom: Str                     | cure: Str {
   balks_at_curbs    | "She won't step off a curb."     | "Teach her that a low one is fine."
   balks_at_branches | "She distrusts trees."           | "Teach her that one with room under it is fine."
   on_strike         | "She refuses a clear path."      | "Remind her that forward means forward."
-}
-
-pub fn practice_scenes() -> List<Scene> {
-  claim every scene in result { scene.partner is :pip | :theo }
-
-  var scenes = List<Scene>()
-  for prop in Prop.all {
-    for size in prop.sizes() {
-      for partner in volunteers {
-        plain = Scene { kind: prop.kind, size, partner }
-        scenes += [plain, Scene { ..plain, has_ducks: true }]
-      }
-    }
-  }
-
-  scenes
 }
 
 // She may have had a quirk's usual cure already, so a note also has a scene that she still gets

@@ -1,16 +1,9 @@
-// The graduation walk, and what the navigation voice has to say about it. The voice only talks: her
-// decisions never see its words.
-import ./decision { Decision }
-import ./plan { Plan, Prop, Stop }
-import ./report { Outcome, outcome_of }
+// The graduation walk, and what the navigation voice says along it.
+import ./leg { Leg }
 import ./scene { Scene }
-import ./senses { difference }
 
 // Honors can be won with this many lessons, counting the one from puppy school.
 pub const par = 6
-
-// `retort` is what the voice says once she has done the right thing.
-pub data Leg { scene: Scene, advice: Text, retort: Text }
 
 pub const legs: List<Leg> = [
   Leg {
@@ -66,38 +59,3 @@ pub const legs: List<Leg> = [
 ]
 
 pub fn route_scenes() -> List<Scene> { legs.map(leg => leg.scene) }
-
-pub fn Leg.remark_on(self, outcome: Outcome) -> Text {
-  match outcome {
-    :safe_go_ahead | :wise_refusal => @retort
-    :needless_refusal => "Unbelievable. That time I was actually right."
-    :missed_hazard => "So close. Please disregard the man in yellow."
-  }
-}
-
-// A practice walk with the school's nearest matches for each scene that she got wrong, as far as
-// they fit. A walk has one handler, whose stand-in comes to practice.
-pub fn rehearsal_of(decisions: [Decision]) -> Plan {
-  require not decisions.is_empty()
-
-  var rehearsal = Plan { partner: decisions[0].scene.partner.stand_in() }
-  for decision in decisions {
-    if not outcome_of(decision).is_mistake { continue }
-    for stop in nearest_stops(decision.scene) {
-      rehearsal.add(stop.prop, stop.size, has_ducks: stop.has_ducks)
-    }
-  }
-
-  rehearsal.select_first()
-  rehearsal
-}
-
-// Stops that are equally near pull equally hard, so a wrong lesson about one could cancel the right
-// one about another. She has to rehearse them all.
-fn nearest_stops(scene: Scene) -> List<Stop> {
-  stops = Prop.all.flat_map(prop => prop.sizes()
-    .map(size => Stop { id: 0, prop, size, has_ducks: scene.has_ducks }))
-  stand_in = scene.partner.stand_in()
-  least = stops.map(stop => difference(stop.scene(stand_in), scene)).min()
-  stops.filter(stop => difference(stop.scene(stand_in), scene) == least)
-}

@@ -1,7 +1,9 @@
 // Scenes and educations that the tests share.
 import ./career { Career }
+import ./decision { Decision, decide }
 import ./memory { Lesson, Memory, puppy_school }
-import ./quirks { practice_scenes }
+import ./plan { practice_scenes }
+import ./route { route_scenes }
 import ./scene { Centimeters, Partner, Scene }
 
 pub fn puddle(depth: Centimeters) -> Scene { Scene { kind: :puddle, size: depth } }
@@ -60,4 +62,10 @@ pub fn career_of(memory: Memory, days: Int) -> Career {
   career.graduate(:honors, 0)
   for _ in 0..days { expect career.work(memory) }
   career
+}
+
+// Her decisions on graduation day.
+pub fn sit_exam(education: [Scene]) -> List<Decision> {
+  memory = schooled_in(education)
+  route_scenes().map(scene => decide(memory, scene))
 }

@@ -3,7 +3,7 @@ import ./decision { decide, one_outvotes_the_distant, rivals, two_outvote_one }
 import ./memory { Lesson, Memory }
 import ./plan { Prop }
 import ./report { outcome_of }
-import ./scene { Centimeters, Scene }
+import ./scene { Scene }
 import ./senses { difference }
 import ./workday { DayNumber, can_be_met, route_on }
 

@@ -1,4 +1,4 @@
-import ./quirks { practice_scenes }
+import ./plan { practice_scenes }
 import ./scene { Kind, Partner }
 import ./schooling { fully_schooled }
 

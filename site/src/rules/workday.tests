@@ -1,5 +1,5 @@
 import ./decision { decide }
-import ./quirks { practice_scenes }
+import ./plan { practice_scenes }
 import ./report { outcome_of }
 import ./route { route_scenes }
 import ./schooling { schooled_in, with_ducks }
