@@ -38,6 +38,9 @@ pub type Career {
   }
 
 pub Diploma is Json
+
+// The id was once a count of puppies, called the generation. Saves from then use that name, so it
+// has to stay, and their count serves as the id.
 pub Career is Json { dog_id as "generation" }
 
 pub fn Career.new() -> Career { Career {} }

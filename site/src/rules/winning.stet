@@ -1,6 +1,7 @@
 // The proof that every working day can be won. Nothing here is built into the page.
-import ./decision { decide, one_outvotes_the_distant, rivals, two_outvote_one }
+import ./decision { decide }
 import ./memory { Lesson, Memory }
+import ./outvoting { one_outvotes_the_distant, rivals, two_outvote_one }
 import ./plan { Prop }
 import ./report { outcome_of }
 import ./scene { Scene }
