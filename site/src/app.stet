@@ -39,18 +39,18 @@ claim never uses Storage.set except [
   kennel.teach,
   kennel.forget,
   kennel.undo_forget,
-  kennel.forget_everything,
+  kennel.start_over,
   kennel.restyle,
   kennel.graduate,
   kennel.begin_day,
 ]
 
-claim before kennel.forget_everything() { dialog.confirm returned true }
+claim before kennel.start_over() { dialog.confirm returned true }
 
 // Only the end of Graduation gives her a diploma, and only starting over takes it away. The
 // kennel also makes a puppy when it finds no dog.
 claim never uses Career.graduate except [graduation.grade_if_finished]
-claim never uses Career.for_puppy except [kennel.forget_everything, kennel.newest]
+claim never uses Career.for_puppy except [kennel.start_over, kennel.dog_to_change]
 
 // Only setting off adds a day to her record.
 claim never uses Career.work except [work.SetOffButton]
@@ -101,7 +101,7 @@ action start_over() {
     is_destructive: true,
   )
   if not is_sure { return }
-  kennel.forget_everything()
+  kennel.start_over()
   graduation.discard_report()
   practice.lay_out(first_plan())
 }

@@ -1,8 +1,8 @@
-// The dog who's being raised. She's kept in the browser, and only this file can change her.
+// The dog who's being raised, and all that can happen to her. Only this file can change her.
 import clock
 import json { Json }
-import storage
 import ./art/dog { Coat }
+import ./browser_save { browser_save }
 import ./rules/career { Career, DogId }
 import ./rules/memory { Erasure, Lesson, Memory }
 import ./rules/report { Grade }
@@ -16,73 +16,39 @@ data Pupil {
 
 Pupil is Json
 
-const save_key = "dog"
+live save = browser_save(Pupil {})
 
-// The slot only reads, since one that has failed to save stops following the other tabs.
-live saved = storage.slot(save_key, Pupil {}, on.outside_change: @unsaved = none)
+// A new puppy has no save, and so no id, until she's first changed.
+pub live dog_id = @save.in_this_tab?.career.dog_id
+live dog_to_show = @save.in_this_tab else Pupil {}
 
-// This is her with the changes that couldn't be saved, for as long as the save stays as it was.
-data Unsaved { pupil: Pupil, was_unreadable: Bool }
-var unsaved: Unsaved? = none
-
-// When the save turns unreadable, the slot holds on to the last dog, and reports no outside change.
-live stored: Pupil? = if @is_unreadable { none } else { @saved.found }
-
-// This is none for a new puppy who hasn't been changed yet.
-live found: Pupil? = match @unsaved {
-  some(unsaved) if unsaved.was_unreadable == @is_unreadable => unsaved.pupil
-  else => @stored
-}
-
-live present = @found else Pupil {}
-
-pub live dog_id = @found?.career.dog_id
-pub live name = @present.name
-pub live coat = @present.coat
-pub live learned = @present.memory
-pub live career = @present.career
+pub live name = @dog_to_show.name
+pub live coat = @dog_to_show.coat
+pub live learned = @dog_to_show.memory
+pub live career = @dog_to_show.career
 pub live has_gold_harness = @career.has_gold_harness()
-pub live is_unreadable = @saved.is_unreadable
 
-// This is set by each change that can't be saved, and outlasts the change if that's dropped.
-pub var warns_of_unsaved = false
+pub live is_unreadable = @save.is_unreadable
+pub live warns_of_unsaved = @save.warns_of_unsaved
 
-pub fn dismiss_warning() { @warns_of_unsaved = false }
+pub fn dismiss_warning() { @save.dismiss_warning() }
 
 // It's drawn at random, since a count of puppies would begin again whenever the save was lost.
 fn new_dog_id() -> DogId { clock.random_id(1_000_000_000_000_000) }
 
-// A tab that the browser has frozen may not have heard of the newest save.
-fn newest() -> Pupil {
-  @saved.read_again()
-  @found else Pupil { career: Career.for_puppy(new_dog_id()) }
+// A change goes on top of whatever another tab has saved. A new puppy gets her id here.
+fn dog_to_change() -> Pupil {
+  @save.catch_up()
+  @save.in_this_tab else Pupil { career: Career.for_puppy(new_dog_id()) }
 }
 
-// Returns false, and leaves her as she was, if there's no room.
-fn save(pupil: Pupil) -> Bool {
-  if @is_unreadable {
-    unread = Storage.get(:local, save_key)
-    if not Storage.set(:local, "{save_key}.unread", unread) { return false }
-  }
-
-  if not Storage.set(:local, save_key, json.encode(pupil)) { return false }
-  @saved.read_again()
-  @unsaved = none
-  @warns_of_unsaved = false
-  true
-}
-
-// Makes a change on top of the newest save. If it can't be saved, it waits for the next one.
 fn change<R: Owned + Copy>(make_change: pure fn(edit Pupil) -> R) -> R {
-  before = newest()
-  var pupil = before
+  before = dog_to_change()
+  var pupil = copy before
   answer = make_change(edit pupil)
-  is_saved_already = pupil == before and @found == @stored
-  if not is_saved_already and not save(pupil) {
-    @unsaved = Unsaved { pupil, was_unreadable: @is_unreadable }
-    @warns_of_unsaved = true
-  }
 
+  // Even if this leaves her as she was, it's a chance to save an earlier change that had no room.
+  if pupil != before or @save.has_unsaved_changes() { @save.write_or_hold(pupil) }
   answer
 }
 
@@ -150,15 +116,16 @@ fn Pupil.set_off(edit self) -> Departure? {
 // Saves the whole of the next day that no tab has taken. Returns none if she can't go. Unlike other
 // changes, a day that can't be saved isn't kept, since a reload would then dodge it.
 pub fn begin_day() -> Departure? {
-  var pupil = newest()
+  var pupil = dog_to_change()
   was = try pupil.set_off()
-  if save(pupil) { was } else { none }
+  if @save.write(pupil) { was } else { none }
 }
 
-pub fn forget_everything() {
+// Replaces her with a new puppy, who has her name and coat.
+pub fn start_over() {
   // A puppy who has never been changed has nothing to erase.
-  @saved.read_again()
-  if @found is none { return }
+  @save.catch_up()
+  if @save.in_this_tab is none { return }
   fresh = Career.for_puppy(new_dog_id())
   change(pupil => pupil = Pupil { ..pupil, memory: Memory(), career: fresh })
 }
