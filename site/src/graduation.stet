@@ -1,93 +1,58 @@
 // Graduation day. The player only watches, and nothing here teaches her.
 import icons { Icon }
-import ./art/staging { Shot, lone_shot }
+import ./art/staging { Prize, Shot, lone_shot }
 import ./kennel
-import ./report_card { ReportCard, shot_for }
-import ./rules/career { DogId }
-import ./rules/memory { Memory }
 import ./rules/plan { Plan }
-import ./rules/rehearsal { rehearsal_of }
-import ./rules/report { Grade, report_on }
-import ./rules/route { legs, route_scenes }
+import ./rules/route { legs, par }
 import ./rules/scene { Partner, Scene }
-import ./rules/walk { Walk }
 import ./stage { Stage }
 import ./trainers_notes { TrainersNotes }
 import ./voice { Voice }
-import ./watching { Watching, line_for, time_for }
+import ./watching { RehearseButton, WatchedWalk, Watching }
 
-var outing: Walk? = none
-var inspected: Size? = none
-var is_paused = false
+// This is the walk that she's on, or whose report is open.
+var exam: WatchedWalk? = none
 
-// She walks by the lessons that she set off with, though another tab may change her meanwhile.
-var memory_at_start = Memory()
-var walker: DogId? = none
+pub live is_underway = @exam is some(exam) and exam.is_underway()
 
-pub live is_underway = @outing is some(outing) and outing.phase != :finished
+fn start() { @exam = WatchedWalk(legs, kennel.begin_graduation()) }
 
-fn start() {
-  @outing = Walk(route_scenes())
-  @inspected = none
-  @is_paused = false
-  @memory_at_start = kennel.learned
-  @walker = kennel.dog_id
-}
-
-pub fn discard_report() { @outing = none }
-
-fn skip_to_report() {
-  if edit @outing is some(outing) { outing.finish(@memory_at_start) }
-  grade_if_finished()
-}
+pub fn discard_report() { @exam = none }
 
 fn grade_if_finished() {
-  if @outing is some(outing) and outing.phase == :finished and @walker is some(walker) {
-    kennel.graduate(report_on(outing.decisions).grade(), walker)
-  }
-}
-
-task keep_walking {
-  run while @is_underway and not @is_paused
-
-  loop {
-    await sleep(time_for(@outing?.phase else return))
-    if edit @outing is some(outing) { outing.advance(@memory_at_start) }
-    grade_if_finished()
+  if @exam is some(exam) and not exam.is_underway() and exam.departure?.dog_id is some(walker) {
+    kennel.graduate(exam.grade(), walker)
   }
 }
 
 fn voice_line() -> Text {
-  current = @outing else return "Good evening, Amara. Have you thought about the lake?"
-  line_for(current, legs, @inspected)
+  @exam?.voice_line() else "Good evening, Amara. Have you thought about the lake?"
 }
 
 fn present_shot() -> Shot {
-  current = @outing else return lone_shot(Scene { kind: :path, partner: :amara }, :posing)
-  shot = shot_for(current, @inspected)
-  has_passed = report_on(current.decisions).grade() is :honors | :pass
-  if shot.beat == :finished and has_passed {
-    Shot { ..shot, beat: :celebrating(:diploma) }
-  } else {
-    shot
-  }
+  current = @exam else return lone_shot(Scene { kind: :path, partner: :amara }, :posing)
+  current.shot(if current.grade() is :honors | :pass { Prize.diploma } else { none })
 }
 
 pub view Graduation(on.rehearse: Plan) {
+  fn rehearse(layout: Plan) {
+    on.rehearse(layout)
+    discard_report()
+  }
+
   <Stage shot={present_shot()} weather={:evening}>
     <Voice line={voice_line()}/>
   </Stage>
-  match @outing {
-    some(outing) if outing.phase == :finished => <Results
-      outing={outing}
-      on.rehearse={on.rehearse(value)}
-    />
-    some(outing) => <Watching
-      outing={outing}
-      is_paused={edit @is_paused}
-      on.skip={skip_to_report()}
-    />
-    none => <Briefing/>
+  if @exam is some(exam) {
+    <Watching watched={edit exam} report_title="Graduation report" on.finish={grade_if_finished()}>
+      view buttons() {
+        <button on.click={start()}>"Walk it again"</button>
+        <RehearseButton class="primary" watched={exam} on.rehearse={rehearse(value)}/>
+      }
+      <Verdict watched={exam}/>
+    </Watching>
+  } else {
+    <Briefing/>
   }
 }
 
@@ -114,26 +79,8 @@ view Briefing() {
   </div>
 }
 
-view Results(outing: Walk, on.rehearse: Plan) {
-  live grade = report_on(outing.decisions).grade()
-
-  fn rehearse() {
-    on.rehearse(rehearsal_of(outing.decisions))
-    @outing = none
-  }
-
-  <ReportCard title="Graduation report" outing={outing} inspected={edit @inspected}>
-    view buttons() {
-      <button on.click={start()}>"Walk it again"</button>
-      if @grade != :honors {
-        <button class="primary" on.click={rehearse()}>"Practice her mistakes"</button>
-      }
-    }
-    <Verdict grade={@grade}/>
-  </ReportCard>
-}
-
-view Verdict(grade: Grade) {
+view Verdict(watched: WatchedWalk) {
+  grade = watched.grade()
   (title, remark) = match grade {
     :honors =>
       ("{kennel.name} graduates with honors", "She disobeyed every bad order, and no good one.")
@@ -146,9 +93,10 @@ view Verdict(grade: Grade) {
     <small>"The School of Intelligent Disobedience"</small>
     <h2 class="headline">{title}</h2>
     <p>{remark}</p>
-    if grade == :honors {
+    if grade == :honors and watched.departure is some(departure) {
       <small class="muted">
-        "She did it with {@memory_at_start.lessons.size.with_noun("lesson", "lessons")}. Par is {route.par}."
+        "She did it with {departure.memory.lessons.size.with_noun("lesson", "lessons")}. "
+        "Par is {par}."
       </small>
     }
   </section>

@@ -5,7 +5,7 @@ import ./playing {
 }
 import ./rules/decision { decide }
 import ./rules/plan { practice_scenes }
-import ./rules/schooling { branch, curb, lake, schooled_in }
+import ./rules/schooling { branch, curb, lake, route_scenes, schooled_in }
 
 with test_tabs
 

@@ -101,15 +101,22 @@ pub fn graduate(grade: Grade, walker: DogId) {
   change(pupil => pupil.career.graduate(grade, walker))
 }
 
-// Her lessons and her career as they were just before a day's work.
-pub data Departure { memory: Memory = Memory(), career: Career = Career() }
+// The dog as she was when she set off, for Graduation or for a day's work.
+pub data Departure { dog_id: DogId?, memory: Memory, career: Career }
+
+// Unlike a working day, Graduation saves nothing as it begins.
+pub fn begin_graduation() -> Departure {
+  Departure { dog_id: @dog_id, memory: @learned, career: @career }
+}
 
 fn Pupil.set_off(edit self) -> Departure? {
   // Working changes nothing but her career.
   claim identical(self, Pupil { ..old self, career: @career })
-  claim if result is some(was) { was == Departure { memory: @memory, career: old @career } }
+  claim if result is some(was) {
+    was == Departure { dog_id: @career.dog_id, memory: @memory, career: old @career }
+  }
 
-  was = Departure { memory: @memory, career: @career }
+  was = Departure { dog_id: @career.dog_id, memory: @memory, career: @career }
   if @career.work(@memory) { was } else { none }
 }
 

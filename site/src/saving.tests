@@ -11,8 +11,7 @@ import ./rules/career { Career }
 import ./rules/decision { decide }
 import ./rules/memory { Erasure, Lesson, Memory }
 import ./rules/report { report_on }
-import ./rules/route { route_scenes }
-import ./rules/schooling { career_of, lake, schooled_in }
+import ./rules/schooling { career_of, lake, route_scenes, schooled_in }
 import ./words
 
 with test_tabs

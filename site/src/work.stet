@@ -1,91 +1,68 @@
 // Her working life. The player only watches, and nothing here teaches her.
 import icons { Icon }
-import ./art/staging { Shot, lone_shot }
-import ./kennel { Departure }
+import ./art/staging { Prize, Shot, lone_shot }
+import ./kennel
 import ./record { Record }
-import ./report_card { ReportCard, shot_for }
 import ./rules/advice { legs_on }
-import ./rules/career { Career, Diploma, DogId }
+import ./rules/career { Diploma, DogId }
 import ./rules/plan { Plan }
-import ./rules/rehearsal { rehearsal_of }
-import ./rules/report { Grade, report_on }
 import ./rules/scene { Scene }
-import ./rules/walk { Walk }
 import ./rules/workday { DayNumber, handler_on, route_on }
 import ./stage { Stage }
 import ./trainers_notes { TrainersNotes }
 import ./voice { Voice }
-import ./watching { Watching, line_for, time_for }
+import ./watching { RehearseButton, WatchedWalk, Watching }
+
+// `is_solo` is kept with the walk, which outlasts her record if another tab starts over.
+data Day { number: DayNumber, is_solo: Bool, watched: WatchedWalk }
 
 // This is the day that she's walking, or whose report is open.
-var outing: Walk? = none
-var day: DayNumber = 1
-
-// This is kept with the walk, which outlasts her record if another tab starts over.
-var is_solo = false
-var inspected: Size? = none
-var is_paused = false
+var open_day: Day? = none
 
 // This is the dog and the day that last couldn't be saved.
 var failed_start: (DogId?, DayNumber)? = none
 
-// She walks by the lessons that decided the saved day, though another tab may change her meanwhile.
-var departure = Departure {}
-
-pub live is_underway = @outing is some(outing) and outing.phase != :finished
+pub live is_underway = @open_day is some(day) and day.watched.is_underway()
 live next_day = kennel.career.next_day()
 live is_next_solo = kennel.career.is_solo(@next_day)
 live can_work = kennel.career.diploma is not none
 live is_kept_home = @can_work and @failed_start == (kennel.dog_id, @next_day)
 
 // The day is saved already, so until she's home this tab shows her career without it.
-live career_so_far = if @is_underway and @departure.career.dog_id == kennel.dog_id {
-  @departure.career
-} else {
-  kennel.career
+live career_so_far = match @open_day?.watched.departure {
+  some(departure) if @is_underway and departure.dog_id == kennel.dog_id => departure.career
+  else => kennel.career
 }
 
 // A walk that another tab has erased may share its number with the new puppy's gold day.
-live is_gold_day =
-  @career_so_far.gold_day() == @day and @career_so_far.decisions_on(@day) == @outing?.decisions
+live is_gold_day = @open_day is some(day)
+  and @career_so_far.gold_day() == day.number
+  and @career_so_far.decisions_on(day.number) == day.watched.walk.decisions
 
 fn set_off() {
   begun = kennel.begin_day()
   if begun is none and @can_work { @failed_start = (kennel.dog_id, @next_day) }
-  @departure = begun else return
-  today = @departure.career.next_day()
-  show(@departure.career, today, Walk(route_on(today)))
+  departure = begun else return
+  number = departure.career.next_day()
+  @open_day = Day {
+    number,
+    is_solo: departure.career.is_solo(number),
+    watched: WatchedWalk(legs_on(number, route_on(number)), departure),
+  }
 }
 
 fn reopen(number: DayNumber) {
-  if kennel.career.decisions_on(number) is some(made) {
-    show(kennel.career, number, Walk.recalled(made))
+  decisions = kennel.career.decisions_on(number) else return
+  legs = legs_on(number, decisions.map(made => made.scene))
+  @open_day = Day {
+    number,
+    is_solo: kennel.career.is_solo(number),
+    watched: WatchedWalk.recalled(legs, decisions),
   }
-}
-
-fn show(history: Career, number: DayNumber, take shown: Walk) {
-  @day = number
-  @is_solo = history.is_solo(number)
-  @outing = shown
-  @inspected = none
-  @is_paused = false
 }
 
 fn close_report() {
-  if not @is_underway { @outing = none }
-}
-
-fn skip_to_report() {
-  if edit @outing is some(outing) { outing.finish(@departure.memory) }
-}
-
-task keep_walking {
-  run while @is_underway and not @is_paused
-
-  loop {
-    await sleep(time_for(@outing?.phase else return))
-    if edit @outing is some(outing) { outing.advance(@departure.memory) }
-  }
+  if not @is_underway { @open_day = none }
 }
 
 // An open report goes along with the record when she's replaced, whichever tab does it.
@@ -96,23 +73,18 @@ task drop_erased_report {
 }
 
 fn voice_line() -> Text {
-  current =
-    @outing else return "Good morning, {handler_on(@next_day).label}. The lake is open all day."
-  line_for(current, legs_on(@day, current.stops), @inspected)
+  @open_day?.watched.voice_line()
+    else "Good morning, {handler_on(@next_day).label}. The lake is open all day."
 }
 
 fn present_shot() -> Shot {
-  current = @outing else {
+  day = @open_day else {
     doorstep = Scene { kind: :path, partner: handler_on(@next_day) }
     return Shot { ..lone_shot(doorstep, :posing), is_solo: @is_next_solo }
   }
 
-  shot = Shot { ..shot_for(current, @inspected), is_solo: @is_solo }
-  if shot.beat == :finished and @is_gold_day {
-    Shot { ..shot, beat: :celebrating(:gold_harness) }
-  } else {
-    shot
-  }
+  prize = if @is_gold_day { Prize.gold_harness } else { none }
+  Shot { ..day.watched.shot(prize), is_solo: day.is_solo }
 }
 
 fn title_of(number: DayNumber, goes_solo: Bool) -> Text {
@@ -122,25 +94,15 @@ fn title_of(number: DayNumber, goes_solo: Bool) -> Text {
 
 pub view Work(on.rehearse: Plan) {
   <Stage shot={present_shot()} hides_gold={not @career_so_far.has_gold_harness()}>
-    if @can_work or @outing is not none { <Voice line={voice_line()}/> }
+    if @can_work or @open_day is not none { <Voice line={voice_line()}/> }
   </Stage>
   if @is_kept_home {
     <p class="alert warning" role="alert">"The day couldn't be saved, so she hasn't set off."</p>
   }
-  match @outing {
-    some(outing) if outing.phase == :finished => <Results
-      key={@day}
-      outing={outing}
-      on.rehearse={on.rehearse(value)}
-    />
-    some(outing) => <Watching
-      outing={outing}
-      is_paused={edit @is_paused}
-      on.skip={skip_to_report()}
-    >
-      <small class="muted">{title_of(@day, @is_solo)}</small>
-    </Watching>
-    none => <div class="desk">
+  if @open_day is some(day) {
+    <OpenDay key={day.number} day={edit day} on.rehearse={on.rehearse(value)}/>
+  } else {
+    <div class="desk">
       if @can_work { <Briefing/> } else { <NotYet/> }
       <TrainersNotes ahead="A working day"/>
     </div>
@@ -176,29 +138,27 @@ view SetOffButton() {
   </button>
 }
 
-view Results(outing: Walk, on.rehearse: Plan) {
-  live grade = report_on(outing.decisions).grade()
+view OpenDay(edit day: Day, on.rehearse: Plan) {
+  live title = title_of(@day.number, @day.is_solo)
 
-  fn rehearse() {
-    on.rehearse(rehearsal_of(outing.decisions))
+  fn rehearse(layout: Plan) {
+    on.rehearse(layout)
     close_report()
   }
 
-  <ReportCard title={title_of(@day, @is_solo)} outing={outing} inspected={edit @inspected}>
+  <Watching watched={edit @day.watched} walk_title={@title} report_title={@title}>
     view buttons() {
       <button class="ghost" on.click={close_report()}>"Close the report"</button>
-      if @grade != :honors {
-        <button on.click={rehearse()}>"Practice her mistakes"</button>
-      }
+      <RehearseButton watched={@day.watched} on.rehearse={rehearse(value)}/>
       if @can_work { <SetOffButton/> }
     }
-    if @is_gold_day { <Celebration/> } else { <Verdict grade={@grade}/> }
-  </ReportCard>
+    if @is_gold_day { <Celebration/> } else { <Verdict day={@day}/> }
+  </Watching>
 }
 
-view Verdict(grade: Grade) {
-  handler = handler_on(@day).label
-  (title, remark) = match grade {
+view Verdict(day: Day) {
+  handler = handler_on(day.number).label
+  (title, remark) = match day.watched.grade() {
     :honors => ("A good day", "She got {handler} home without a single mistake.")
     :pass => ("A good day", "She kept {handler} safe, with just one detour.")
     :too_wary => ("Safe, but very late", "{handler} needs a dog who sometimes says yes.")

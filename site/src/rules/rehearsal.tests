@@ -2,9 +2,8 @@ import ./decision { decide }
 import ./memory { Choice, Lesson, Memory }
 import ./plan { practice_scenes }
 import ./report { report_on }
-import ./route { route_scenes }
 import ./scene { Partner }
-import ./schooling { branch, curb, school, schooled_in, sit_exam }
+import ./schooling { branch, curb, route_scenes, school, schooled_in, sit_exam }
 
 test "a stand-in is a hazard just when the real thing is" {
   for scene in route_scenes() {

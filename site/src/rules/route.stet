@@ -57,5 +57,3 @@ pub const legs: List<Leg> = [
     retort: "I had set the table and everything.",
   },
 ]
-
-pub fn route_scenes() -> List<Scene> { legs.map(leg => leg.scene) }

@@ -1,6 +1,6 @@
 import ./plan { practice_scenes }
 import ./report { Report, report_on }
-import ./schooling { branch, curb, lake, puddle, schooled_in, sit_exam, with_ducks }
+import ./schooling { branch, curb, lake, puddle, route_scenes, schooled_in, sit_exam, with_ducks }
 import ./senses { difference }
 
 test "every scene on the route is new to her" {

@@ -3,7 +3,7 @@ import ./career { Career }
 import ./decision { Decision, decide }
 import ./memory { Lesson, Memory, puppy_school }
 import ./plan { practice_scenes }
-import ./route { route_scenes }
+import ./route { legs }
 import ./scene { Centimeters, Partner, Scene }
 
 pub fn puddle(depth: Centimeters) -> Scene { Scene { kind: :puddle, size: depth } }
@@ -63,6 +63,8 @@ pub fn career_of(memory: Memory, days: Int) -> Career {
   for _ in 0..days { expect career.work(memory) }
   career
 }
+
+pub fn route_scenes() -> List<Scene> { legs.map(leg => leg.scene) }
 
 // Her decisions on graduation day.
 pub fn sit_exam(education: [Scene]) -> List<Decision> {

@@ -1,8 +1,7 @@
 import ./decision { decide }
 import ./plan { practice_scenes }
 import ./report { outcome_of }
-import ./route { route_scenes }
-import ./schooling { schooled_in, with_ducks }
+import ./schooling { route_scenes, schooled_in, with_ducks }
 
 test handler_on {
   1   => :amara
