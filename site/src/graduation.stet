@@ -40,7 +40,7 @@ pub view Graduation(on.rehearse: Plan) {
     discard_report()
   }
 
-  <Stage shot={present_shot()} weather={:evening}>
+  <Stage shot={present_shot()} has_gold_harness={kennel.has_gold_harness} weather={:evening}>
     <Voice line={voice_line()}/>
   </Stage>
   if @exam is some(exam) {

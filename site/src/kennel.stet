@@ -120,12 +120,14 @@ fn Pupil.set_off(edit self) -> Departure? {
   if @career.work(@memory) { was } else { none }
 }
 
-// Saves the whole of the next day that no tab has taken. Returns none if she can't go. Unlike other
-// changes, a day that can't be saved isn't kept, since a reload would then dodge it.
-pub fn begin_day() -> Departure? {
+pub type DayStart = begun(Departure) | no_diploma | no_room
+
+// Saves the whole of the next day that no tab has taken. Unlike other changes, a day that can't be
+// saved isn't kept, since a reload would then dodge it.
+pub fn begin_day() -> DayStart {
   var pupil = dog_to_change()
-  was = try pupil.set_off()
-  if @save.write(pupil) { was } else { none }
+  departure = pupil.set_off() else return :no_diploma
+  if @save.write(pupil) { :begun(departure) } else { :no_room }
 }
 
 // Replaces her with a new puppy, who has her name and coat.

@@ -18,7 +18,10 @@ var imagined = Scene { kind: :puddle, size: 8 }
 pub view Mind() {
   live thought = decide(kennel.learned, @imagined)
 
-  <Stage shot={lone_shot(@imagined, :imagining(@thought.choice()))}/>
+  <Stage
+    shot={lone_shot(@imagined, :imagining(@thought.choice()))}
+    has_gold_harness={kennel.has_gold_harness}
+  />
   <div class="desk">
     <section class="panel">
       <header>

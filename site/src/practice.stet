@@ -72,7 +72,10 @@ pub fn give(reply: Reply) {
 }
 
 pub view Practice() {
-  <Stage shot={@outing.map(outing => shot_for(outing, @inspected)) else @preview}>
+  <Stage
+    shot={@outing.map(outing => shot_for(outing, @inspected)) else @preview}
+    has_gold_harness={kennel.has_gold_harness}
+  >
     if @outing is none and kennel.learned.lessons == [puppy_school] { <Welcome/> }
   </Stage>
   match @outing {

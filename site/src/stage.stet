@@ -7,13 +7,7 @@ import ./art/staging { Shot }
 import ./kennel
 import ./words
 
-// `hides_gold` keeps a harness secret while she's still on the walk that earns it.
-pub view Stage(
-  shot: Shot,
-  weather: Weather = :morning,
-  hides_gold: Bool = false,
-  children: view(),
-) {
+pub view Stage(shot: Shot, has_gold_harness: Bool, weather: Weather = :morning, children: view()) {
   fn animate(canvas: HTMLCanvasElement) {
     var cue = (shot.position, shot.beat), focus = focus_for(shot, 0.0)
     var last_frame = await Window.next_frame() / 1000.0
@@ -30,7 +24,6 @@ pub view Stage(
       last_frame = now
 
       pen = pen_for(canvas) else continue
-      has_gold_harness = kennel.has_gold_harness and not hides_gold
       frame = Frame { shot, coat: kennel.coat, has_gold_harness, weather, seconds, elapsed, focus }
       frame.draw(pen, F64(canvas.client_width), F64(canvas.client_height))
     }

@@ -1,7 +1,7 @@
 // Her working life. The player only watches, and nothing here teaches her.
 import icons { Icon }
 import ./art/staging { Prize, Shot, lone_shot }
-import ./kennel
+import ./kennel { Departure }
 import ./record { Record }
 import ./rules/advice { legs_on }
 import ./rules/career { Diploma, DogId }
@@ -19,14 +19,17 @@ data Day { number: DayNumber, is_solo: Bool, watched: WatchedWalk }
 // This is the day that she's walking, or whose report is open.
 var open_day: Day? = none
 
-// This is the dog and the day that last couldn't be saved.
-var failed_start: (DogId?, DayNumber)? = none
+data Attempt { dog_id: DogId?, day: DayNumber }
+
+// This is the last day that there was no room to save, and the dog who was to walk it.
+var failed_attempt: Attempt? = none
 
 pub live is_underway = @open_day is some(day) and day.watched.is_underway()
 live next_day = kennel.career.next_day()
 live is_next_solo = kennel.career.is_solo(@next_day)
 live can_work = kennel.career.diploma is not none
-live is_kept_home = @can_work and @failed_start == (kennel.dog_id, @next_day)
+live next_attempt = Attempt { dog_id: kennel.dog_id, day: @next_day }
+live is_kept_home = @can_work and @failed_attempt == @next_attempt
 
 // The day is saved already, so until she's home this tab shows her career without it.
 live career_so_far = match @open_day?.watched.departure {
@@ -34,15 +37,25 @@ live career_so_far = match @open_day?.watched.departure {
   else => kennel.career
 }
 
+// She keeps a harness off until the end of the walk that earns it.
+live wears_gold = kennel.has_gold_harness and @career_so_far.has_gold_harness()
+
 // A walk that another tab has erased may share its number with the new puppy's gold day.
 live is_gold_day = @open_day is some(day)
   and @career_so_far.gold_day() == day.number
   and @career_so_far.decisions_on(day.number) == day.watched.walk.decisions
 
 fn set_off() {
-  begun = kennel.begin_day()
-  if begun is none and @can_work { @failed_start = (kennel.dog_id, @next_day) }
-  departure = begun else return
+  match kennel.begin_day() {
+    :begun(departure) => watch_day(departure)
+    :no_room => @failed_attempt = @next_attempt
+
+    // Another tab has replaced her, and the screen now says that the new puppy must graduate.
+    :no_diploma => {}
+  }
+}
+
+fn watch_day(take departure: Departure) {
   number = departure.career.next_day()
   @open_day = Day {
     number,
@@ -93,7 +106,7 @@ fn title_of(number: DayNumber, goes_solo: Bool) -> Text {
 }
 
 pub view Work(on.rehearse: Plan) {
-  <Stage shot={present_shot()} hides_gold={not @career_so_far.has_gold_harness()}>
+  <Stage shot={present_shot()} has_gold_harness={@wears_gold}>
     if @can_work or @open_day is not none { <Voice line={voice_line()}/> }
   </Stage>
   if @is_kept_home {
