@@ -1,5 +1,7 @@
 import test_tabs { BrowserTab, css, wait }
-import ./playing { expect_reasons, expect_tally, open_with, saved_dog, saved_lessons }
+import ./playing {
+  expect_reasons, expect_tally, open_on, open_with, saved_dog, saved_lessons, walk_tally,
+}
 import ./rules/decision { Decision, decide }
 import ./rules/memory { Choice, Memory }
 import ./rules/plan { practice_scenes }
@@ -13,6 +15,36 @@ fn at_the_lake() -> BrowserTab {
   tab.click("Start the walk")
   wait(2s)
   tab
+}
+
+test "the first lesson in README.md runs as it's shown there" {
+  tab = open_on(none)
+  stepped_in = "Juniper says OK, and the trainer steps in."
+  tab.click("Start the walk")
+  wait(2s)
+  expect tab.is_visible("Stop 1 of 4: Open water") and tab.is_visible(stepped_in)
+  expect tab.is_visible("Why she says OK") and tab.texts(css(".pull")) == ["OK 100%"]
+  tab.click("Correct")
+  wait(5s)
+  expect tab.is_visible("Stop 2 of 4: Puddle") and tab.is_visible("Juniper says no.")
+  expect tab.has_text(css(".reason", showing: "Open water"), "83%")
+  tab.click("Correct")
+  wait(5s)
+  expect tab.is_visible("Stop 3 of 4: Curb") and tab.is_visible("Juniper says OK.")
+  tab.click("Praise")
+  wait(5s)
+  expect tab.is_visible("Stop 4 of 4: Branch") and tab.is_visible(stepped_in)
+  tab.click("Correct")
+  wait(5s)
+  expect tab.is_visible("How the walk went") and walk_tally(tab) == ["1", "2", "1"]
+  tab.click("Walk it again")
+  for _ in 0..4 {
+    wait(5s)
+    tab.click("Say nothing")
+  }
+
+  wait(5s)
+  expect walk_tally(tab) == ["4", "0", "0"] and tab.count(css(".note")) > 0
 }
 
 test "warned off the lake, she balks at a puddle, and the page shows why" {

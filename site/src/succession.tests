@@ -79,6 +79,22 @@ test "starting over in another tab closes a day's report, and leaves Graduation'
   expect tab.is_visible("Graduation report") and walk_tally(tab) == ["5", "3", "2"]
 }
 
+test "starting over in another tab leaves the layout, and a practice walk or its report" {
+  tab = open_with(schooled_in([lake(80)]))
+  for step in ["Remove", "Remove", "Remove", "Start the walk"] { tab.click(step) }
+  other = another_tab()
+  start_over_in(other)
+  wait(2s)
+  expect tab.is_visible("Stop 1 of 1: Branch")
+    and tab.texts(css(".name-tag")) == ["Juniper 1 lesson"]
+  tab.click("Correct")
+  wait(4s)
+  start_over_in(other)
+  expect tab.is_visible("How the walk went")
+  tab.click("Lay out another")
+  expect tab.texts(css(".stop strong")) == ["Branch"]
+}
+
 test "starting over erases the record in every tab, even one where she's out walking" {
   (tab, other) = (open_at_work(Memory(), career_of(Memory(), 2)), another_tab_at_work())
   tab.click("Set off on day 3")

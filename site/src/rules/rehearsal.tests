@@ -3,7 +3,10 @@ import ./memory { Choice, Lesson, Memory }
 import ./plan { practice_scenes }
 import ./report { report_on }
 import ./scene { Partner }
-import ./schooling { branch, curb, route_scenes, school, schooled_in, sit_exam }
+import ./schooling {
+  branch, curb, fully_schooled, go_at, lake, route_scenes, school, schooled_in, sit_exam, wary,
+}
+import ./workday { route_on }
 
 test "a stand-in is a hazard just when the real thing is" {
   for scene in route_scenes() {
@@ -48,4 +51,19 @@ test "Pip rehearses for Wen, and Theo for Amara and Otis" {
     each((Partner.wen, Partner.pip), (Partner.amara, Partner.theo), (Partner.otis, Partner.theo))
   missed = decide(Memory(), Scene { kind: :sign, size: 148, partner: handler })
   expect rehearsal_of([missed]).scenes() == [branch(150, volunteer)]
+}
+
+// README.md warns of this and the next.
+test "a rehearsal may have a stop twice" {
+  stops = rehearsal_of(route_on(3).map(stop => decide(wary(), stop))).scenes()
+  expect stops.count(stop => stop == branch(220, :theo)) == 2
+}
+
+// The wrong lesson swings the vote, though it isn't the nearest.
+test "a rehearsal may not cure a working day's mistake" {
+  var memory = fully_schooled()
+  memory.teach(go_at(lake(40)))
+  ramp = route_on(7).first_where(stop => stop.kind == :ramp) else panic("day 7 has a ramp")
+  school(edit memory, rehearsal_of([decide(memory, ramp)]).scenes())
+  expect outcome_of(decide(memory, ramp)) == :missed_hazard
 }
